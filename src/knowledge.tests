@@ -1,0 +1,38 @@
+import ./sketches { at, sketched }
+
+fn look_at(scene: Yard, event: Event, child: Square, dog: Square) -> Look {
+  view = sight.sight_in(scene)
+  Look { event, yard: scene, sight: view, seen: sighting(view, Placing { child, dog }) }
+}
+
+// The searchers see the top row plainly, and only feet in the second.
+fn towel_yard() -> Yard { sketched(["tttttttttt", "SSSSSSSSS."], at(2, 0), at(6, 0)) }
+
+test "with no feet to be seen, only the hidden squares are shaded" {
+  known = Knowledge.new(look_at(towel_yard(), :start, at(4, 4), at(0, 5)))
+  expect known.shading() == Set.of(grid.squares().filter(square => square.row >= 2))
+}
+
+test "one pair of feet may be the dog's, but two pairs can't both be" {
+  one = Knowledge.new(look_at(towel_yard(), :start, at(4, 1), at(0, 5)))
+  expect one.shading().size == 41 and one.shading().has(at(4, 1))
+  two = Knowledge.new(look_at(towel_yard(), :start, at(4, 1), at(0, 1)))
+  expect two.shading() == Set.of([at(4, 1), at(0, 1)])
+}
+
+test "feet that the dog couldn't have reached are the child's, and the shading spreads from there" {
+  var known = Knowledge.new(look_at(towel_yard(), :start, at(7, 2), at(0, 0)))
+  known.learn(look_at(towel_yard(), :hider_stepped, at(7, 1), at(0, 0)))
+  expect known.shading() == Set.of([at(7, 1)])
+
+  known.learn(look_at(towel_yard(), :hider_stepped, at(7, 2), at(0, 0)))
+  expect known.shading() == Set.of([at(7, 2)])
+  known.learn(look_at(towel_yard(), :hider_stepped, at(7, 2), at(0, 0)))
+  expect known.shading() == Set.of([at(7, 2), at(6, 2), at(8, 2), at(7, 3)])
+}
+
+test "seeing the dog later says whose the earlier feet were" {
+  var known = Knowledge.new(look_at(towel_yard(), :start, at(7, 1), at(0, 1)))
+  known.learn(look_at(towel_yard(), :hider_stepped, at(7, 2), at(0, 0)))
+  expect known.shading() == Set.of([at(7, 2)])
+}
