@@ -69,6 +69,20 @@ fn along_sightline(pegs: Pegs, from: Square, to: Square) -> Visibility {
   visibility
 }
 
+// Marks the squares that the seeker's next move could bring into plain sight, or keep there.
+pub fn at_risk(scene: Yard) -> Grid<Bool> {
+  squares = grid.squares()
+  var risky = Grid.filled(false)
+  for (_, after) in scene.options() {
+    sight = sight_in(after)
+    for square in squares {
+      if sight.at(square) is :plain { risky.at(square) = true }
+    }
+  }
+
+  risky
+}
+
 // Where the child and the dog are. They may share a square.
 pub data Placing { child: Square, dog: Square }
 
