@@ -1,0 +1,62 @@
+import ./hider
+import ./round { Round }
+import ./sketches { at, sketched }
+
+type Habit = keeps_still | roams | careful
+
+// Plays the computer seeker against a child with this habit, to the end of the round.
+fn played(seed: Int, habit: Habit) -> Round {
+  var rng = random.new(seed)
+  start = yard.deal(edit rng)
+  placing = Placing { child: hider.choose_start(start, edit rng), dog: hider.place_dog(edit rng) }
+  var game = Round.new(start, placing)
+  loop {
+    game.seek(choose_move(game.known, edit rng))
+    if game.is_over() { return game }
+
+    Placing { child, dog } = game.placing()
+    look = game.known.latest()
+    unseen = child.steps().filter(to => look.sight.at(to) is not :plain)
+    to = match habit {
+      :keeps_still => child
+      :roams => unseen[rng.below(unseen.size)]
+      :careful => hider.choose_step(look.yard, child, edit rng)
+    }
+
+    game.step(Placing { child: to, dog: hider.wander(dog, edit rng) })
+  }
+}
+
+fn finds_in_30_rounds(habit: Habit) -> Int {
+  List.filled_by(30, seed => played(seed, habit)).count(game => game.phase() is :found)
+}
+
+test "it nearly always finds a child who takes no care" {
+  set_time_limit(120s)
+  expect finds_in_30_rounds(each(:keeps_still, :roams)) >= 25
+}
+
+test "against the computer's own hiding, it's a fair game" {
+  set_time_limit(120s)
+  expect 9 <= finds_in_30_rounds(:careful) <= 21
+}
+
+test "it whisks a towel aside when the feet must be the child's" {
+  var rng = random.new(each(0..5))
+  scene = sketched(["SSS.tt.SSS", "SSSSSSSSS."], at(4, 0), at(0, 0))
+  var game = Round.new(scene, Placing { child: at(5, 1), dog: at(2, 0) })
+  expect game.known.shading() == Set.of([at(5, 1)])
+  game.seek(choose_move(game.known, edit rng))
+  expect game.phase() is :found
+}
+
+test "it makes the same move wherever the unseen child really is" {
+  var dealer = random.new(each(0..3))
+  scene = yard.deal(edit dealer)
+  moves = [at(0, 0), at(9, 0), at(5, 1)].map(child => {
+    var rng = random.new(7)
+    choose_move(Round.new(scene, Placing { child, dog: at(4, 0) }).known, edit rng)
+  })
+
+  expect moves[0] == moves[1] and moves[0] == moves[2]
+}
