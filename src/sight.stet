@@ -16,7 +16,7 @@ fn clearer(a: Visibility, b: Visibility) -> Visibility {
   if a.rank >= b.rank { a } else { b }
 }
 
-fn dimmer(a: Visibility, b: Visibility) -> Visibility {
+pub fn dimmer(a: Visibility, b: Visibility) -> Visibility {
   if a.rank <= b.rank { a } else { b }
 }
 

@@ -1,0 +1,172 @@
+// Draws the yard. Each thing has its own glyphs, so the game can be played without color.
+//
+// A square is five cells wide and two tall, with a row for the washing line between squares.
+// Whoever stands on it is in the middle of its lower row, and shading is at that row's ends.
+import extra/tui { Color, Frame, Style }
+import ./grid { Direction, Square }
+import ./knowledge { Look }
+import ./sight { Sight, Visibility }
+import ./yard { Mover, Piece, Searcher, Yard }
+
+const square_width = 5
+const square_height = 3
+
+// These include the fence.
+pub const width = grid.columns * square_width + 2
+pub const height = grid.rows * square_height + 1
+
+// Everything that's drawn. What the player mustn't know is left out of it.
+pub data Picture {
+  yard: Yard,
+  child: Square? = none,
+  dog: Square? = none,
+  feet: List<Square> = [],
+  shaded: Set<Square> = Set(),
+  selected: Mover? = none,
+}
+
+// Shows just what the searchers saw.
+pub fn Picture.of(look: Look) -> Picture {
+  Picture { yard: look.yard, child: look.seen.child, dog: look.seen.dog, feet: look.seen.feet }
+}
+
+table ground_color(visibility: Visibility) -> Color {
+  :plain  => :numbered(107)
+  :feet   => :numbered(64)
+  :hidden => :numbered(234)
+}
+
+table ground_mark(visibility: Visibility) -> Str {
+  :plain  => "•"
+  :feet   => "_"
+  :hidden => "·"
+}
+
+pub fn ground_style(visibility: Visibility) -> Style {
+  color: Color = if visibility is :hidden { :numbered(243) } else { :numbered(230) }
+  Style { color, background: ground_color(visibility) }
+}
+
+pub const shade_color: Color = :numbered(135)
+pub const selected_color: Color = :numbered(226)
+pub const sheet_color: Color = :numbered(255)
+pub const towel_color: Color = :numbered(210)
+const wood = Style { color: :numbered(137) }
+
+pub const feet_glyph = "┘ └"
+pub const feet_style = Style { color: :numbered(16), background: :numbered(223), bold: true }
+pub const child_style = Style { color: :numbered(16), background: :numbered(208), bold: true }
+const dog_style = Style { color: :numbered(231), background: :numbered(94), bold: true }
+const searcher_style = Style { color: :numbered(231), background: :numbered(25), bold: true }
+
+// Returns the key that picks a searcher or a piece, as it's printed on the board.
+pub fn label(mover: Mover) -> Char {
+  match mover {
+    :searcher(:mum) => '1'
+    :searcher(:dad) => '2'
+    :piece(index) => Char(u8('A' + index))
+  }
+}
+
+// Returns the column and row of the cell in the middle of a square.
+pub fn middle(square: Square) -> (Int, Int) {
+  (square.column * square_width + 3, square.row * square_height + 2)
+}
+
+pub fn draw(edit frame: Frame, picture: Picture) {
+  view = sight.sight_in(picture.yard)
+  draw_fence(edit frame)
+  for square in grid.squares() {
+    draw_ground(edit frame, view, square, picture.shaded.has(square))
+  }
+
+  for index, piece in picture.yard.washing {
+    draw_piece(edit frame, view, piece, :piece(index), picture.selected == :piece(index))
+  }
+
+  for searcher in Searcher.all { draw_searcher(edit frame, picture, searcher) }
+  for square in picture.feet { draw_figure(edit frame, square, feet_glyph, feet_style) }
+  if picture.child is some(child) { draw_figure(edit frame, child, "Kid", child_style) }
+  if picture.dog is some(dog) { draw_dog(edit frame, picture, dog) }
+}
+
+fn draw_fence(edit frame: Frame) {
+  rail = "─".repeat(width - 2)
+  frame.put(0, 0, "╭{rail}╮", wood)
+  frame.put(0, height - 1, "╰{rail}╯", wood)
+  for row in 1..height - 1 {
+    has_post = row % square_height == 0
+    frame.put(0, row, if has_post { "┣" } else { "│" }, wood)
+    frame.put(width - 1, row, if has_post { "┫" } else { "│" }, wood)
+  }
+}
+
+fn draw_ground(edit frame: Frame, view: Sight, square: Square, is_shaded: Bool) {
+  (x, y) = middle(square)
+  style = ground_style(view.at(square))
+  frame.put(x - 2, y - 1, "     ", style)
+  frame.put(x - 2, y, if is_shaded { "░░ ░░" } else { "     " }, Style {
+    ..style,
+    color: shade_color,
+  })
+
+  frame.put(x, y, ground_mark(view.at(square)), style)
+  if square.toward(:down) is not none {
+    frame.put(x - 2, y + 1, "─────", Style { ..wood, background: under_line(view, square) })
+  }
+}
+
+// Returns the color of the ground between a square and the one below it.
+fn under_line(view: Sight, above: Square) -> Color {
+  below = Square { ..above, row: above.row + 1 }
+  ground_color(sight.dimmer(view.at(above), view.at(below)))
+}
+
+// A sheet hangs down into the squares below its line, and a towel has only a fringe there.
+fn draw_piece(edit frame: Frame, view: Sight, piece: Piece, mover: Mover, is_selected: Bool) {
+  (color, top, hem) = match piece.cloth {
+    :sheet => (sheet_color, ["▐████", "█████", "████▌"][..], ["▐████", "█████", "████▌"][..])
+    :towel => (towel_color, ["▐▚▚▚▚", "▚▚▚▚▌"][..], [" ╵╵╵╵", "╵╵╵╵ "][..])
+  }
+
+  cloth = Style { color: if is_selected { selected_color } else { color } }
+  for peg in 0..piece.cloth.pegs {
+    above = Square { column: piece.start + peg, row: piece.line }
+    below = Square { ..above, row: piece.line + 1 }
+    (x, y) = middle(above)
+    frame.put(x - 2, y + 1, top[peg], Style { ..cloth, background: under_line(view, above) })
+    frame.put(x - 2, y + 2, hem[peg], Style { ..cloth, background: ground_color(view.at(below)) })
+  }
+
+  (x, y) = middle(Square { column: piece.start, row: piece.line })
+  name = if is_selected { "‹{label(mover)}›" } else { " {label(mover)} " }
+  tag = Style { color: :numbered(16), background: cloth.color, bold: true }
+  frame.put(x - 3 + piece.cloth.pegs * square_width / 2, y + 1, name, tag)
+}
+
+fn draw_searcher(edit frame: Frame, picture: Picture, searcher: Searcher) {
+  square = picture.yard.square_of(searcher)
+  style = if picture.selected == :searcher(searcher) {
+    Style { color: selected_color, background: :numbered(16), bold: true, reverse: true }
+  } else {
+    searcher_style
+  }
+
+  draw_figure(edit frame, square, searcher.title, style)
+  if not picture.shaded.has(square) {
+    (x, y) = middle(square)
+    frame.put(x - 2, y, "{label(:searcher(searcher))}{searcher.title} ", style)
+  }
+}
+
+// The dog makes room for anyone else on its square.
+fn draw_dog(edit frame: Frame, picture: Picture, dog: Square) {
+  (x, y) = middle(dog)
+  has_company = picture.child == dog or picture.yard.mum == dog or picture.yard.dad == dog
+  frame.put(x - 1, if has_company { y - 1 } else { y }, "dog", dog_style)
+}
+
+fn draw_figure(edit frame: Frame, square: Square, figure: Str, style: Style) {
+  (x, y) = middle(square)
+  frame.put(x - 1, y, figure, style)
+}

@@ -1,0 +1,43 @@
+import random
+import ./sketches { at, sketched }
+
+fn drawn(picture: Picture) -> List<Text> {
+  var frame = Frame.new((width, height))
+  draw(edit frame, picture)
+  frame.text().lines().map(line => copy line)
+}
+
+test "washing, figures, sight and shading can be told apart without color" {
+  picture = Picture {
+    yard: sketched(["SSS.tt.SSS"], at(4, 0), at(0, 0)),
+    child: at(2, 1),
+    dog: at(0, 0),
+    feet: [at(5, 1)],
+    shaded: Set.of([at(0, 1), at(5, 1)]),
+    selected: :piece(1),
+  }
+
+  expect drawn(picture)[..6] == [
+    "╭──────────────────────────────────────────────────╮",
+    "│ dog                                              │",
+    "│2Dad   •    •    •  1Mum   •    •    •    ·    ·  │",
+    "┣▐█████ A █████▌─────▐▚▚▚‹B›▚▚▌─────▐█████ C █████▌┫",
+    "│▐█████████████▌      ╵╵╵╵╵╵╵╵      ▐█████████████▌│",
+    "│░░·░░  •   Kid   •    _  ░┘ └░  _    •    ·    ·  │",
+  ]
+}
+
+test "every shaded square shows it, whoever stands there" (
+  seed: u32,
+  shaded: List<Square>,
+  child: Square,
+  dog: Square,
+) {
+  var rng = random.new(seed)
+  scene = yard.deal(edit rng)
+  lines = drawn(Picture { yard: scene, child, dog, feet: [dog], shaded: Set.of(shaded) })
+  for square in grid.squares() {
+    (x, y) = middle(square)
+    expect (lines[y].char_list()[x + 2] == '░') == shaded.has(square)
+  }
+}
