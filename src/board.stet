@@ -68,6 +68,13 @@ pub fn label(mover: Mover) -> Char {
   }
 }
 
+pub fn name(scene: Yard, mover: Mover) -> Text {
+  match mover {
+    :searcher(searcher) => searcher.title
+    :piece(index) => "{scene.washing[index].cloth.title} {label(mover)}"
+  }
+}
+
 // Returns the column and row of the cell in the middle of a square.
 pub fn middle(square: Square) -> (Int, Int) {
   (square.column * square_width + 3, square.row * square_height + 2)

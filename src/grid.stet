@@ -14,6 +14,15 @@ pub table Direction | columns: Int | rows: Int {
   right             | 1            | 0
 }
 
+pub fn Direction.opposite(self) -> Direction {
+  match self {
+    :up => :down
+    :down => :up
+    :left => :right
+    :right => :left
+  }
+}
+
 // Returns every square, in reading order.
 pub fn squares() -> List<Square> {
   claim every square: Square { result.has(square) }

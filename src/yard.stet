@@ -7,9 +7,9 @@ import ./grid { Column, Direction, Square }
 pub const lines = grid.rows - 1
 pub type Line = Int where 0 <= it < lines
 
-pub table Cloth | pegs: Int {
-  sheet         | 3
-  towel         | 2
+pub table Cloth | pegs: Int | title: Str {
+  sheet         | 3         | "Sheet"
+  towel         | 2         | "Towel"
 }
 
 // A piece of washing. It hangs from `start`, rightward.

@@ -1,0 +1,99 @@
+// A round in which the player seeks. They pick something to move, aim it to preview the new
+// sightlines, and then confirm.
+import random { Rng }
+import ./board { Picture }
+import ./grid { Direction }
+import ./hider
+import ./knowledge { Knowledge }
+import ./round { Round }
+import ./sight { Placing }
+import ./yard { Blocked, Move, Mover, Yard }
+
+pub type Seeking {
+  pub readonly round: Round,
+  pub readonly selected: Mover = :searcher(:mum),
+  aim: Direction? = none,
+}
+
+pub fn Seeking.new(edit rng: Rng) -> Seeking {
+  scene = yard.deal(edit rng)
+  placing = Placing { child: hider.choose_start(scene, edit rng), dog: hider.place_dog(edit rng) }
+  Seeking { round: Round.new(scene, placing) catch _ { panic("the computer hides out of sight") } }
+}
+
+pub fn Seeking.movers(self) -> List<Mover> { @round.known.latest().yard.movers() }
+
+pub fn Seeking.select(edit self, mover: Mover) { (@selected, @aim) = (mover, none) }
+
+pub fn Seeking.select_next(edit self, offset: Int) {
+  movers = @movers()
+  at = movers.find(@selected) else panic("what's selected is in the yard")
+  @select(movers[(at + offset).floor_mod(movers.size)])
+}
+
+// Aiming back the other way takes the preview back.
+pub fn Seeking.aim_at(edit self, direction: Direction) {
+  @aim = if @aim == direction.opposite() { none } else { direction }
+}
+
+pub fn Seeking.cancel(edit self) { @aim = none }
+
+// Makes the move that's aimed, if it's legal. A quick player needn't wait for the child's step.
+pub fn Seeking.confirm(edit self, edit rng: Rng) {
+  direction = @aim else return
+  @play_computer(edit rng)
+
+  // After a refusal the aim stays, so the prompt goes on saying what's in the way.
+  @round.seek(Move { mover: @selected, direction }) catch _ { return }
+  @aim = none
+}
+
+// Takes the child's step, if it's due.
+pub fn Seeking.play_computer(edit self, edit rng: Rng) {
+  if @round.phase() is not :hider_to_step { return }
+  from = @round.placing()
+  child = hider.choose_step(@round.known.latest().yard, from.child, edit rng)
+  @round.step(Placing { child, dog: hider.wander(from.dog, edit rng) }) catch _ {
+    panic("the computer steps legally")
+  }
+}
+
+pub fn Seeking.picture(self) -> Picture { seekers_picture(@round.known, @selected, @aim) }
+
+// This isn't given the Round, so it can't show what the searchers haven't seen. A preview moves the
+// sightlines, but shows nobody new in them.
+fn seekers_picture(known: Knowledge, selected: Mover, aim: Direction?) -> Picture {
+  var picture = Picture { ..Picture.of(known.latest()), shaded: known.shading(), selected }
+  if aim is some(direction) {
+    picture.yard = picture.yard.after(Move { mover: selected, direction }) catch _ {
+      return picture
+    }
+  }
+
+  picture
+}
+
+// Says what the player can do next.
+pub fn Seeking.prompt(self) -> Text {
+  scene = @round.known.latest().yard
+  name = board.name(scene, @selected)
+  direction = @aim else return match @selected {
+    :searcher(_) => "{name} is picked. Aim with the arrows, or pick washing by its letter."
+    :piece(_) => "{name} is picked. Aim with ← or →, or pick a searcher with 1 or 2."
+  }
+
+  _ = scene.after(Move { mover: @selected, direction }) catch blocked {
+    return "{name} can't go {direction.name}: {reason(blocked)}."
+  }
+
+  "{name} would go {direction.name}, and light the yard like this. Enter makes the move."
+}
+
+table reason(blocked: Blocked) -> Str {
+  :fence         => "the fence is in the way"
+  :washing       => "there's washing in the way"
+  :searcher      => "the other searcher is there"
+  :post          => "it's up against the post"
+  :off_the_line  => "washing only slides along its line"
+  :no_such_piece => "it isn't on a line"
+}

@@ -1,0 +1,54 @@
+import ./grid { Square }
+import ./sketches { at, sketched }
+
+fn seeking_for(child: Square) -> Seeking {
+  scene = sketched(["SSS.SSS.tt"], at(4, 0), at(0, 0))
+  Seeking { round: Round.new(scene, Placing { child, dog: at(9, 5) }) }
+}
+
+test "a preview shows the move without making it, and doesn't give the child away" {
+  var near = seeking_for(at(4, 1)), far = seeking_for(at(9, 4)), rng = random.new(1)
+  near.select(:piece(1))
+  near.aim_at(:right)
+  far.select(:piece(1))
+  far.aim_at(:right)
+  expect near.picture().yard.washing[1].start == 5 and near.round.moves_made() == 0
+  expect near.picture() == far.picture() and near.prompt() == far.prompt()
+
+  near.confirm(edit rng)
+  expect near.round.phase() is :found and near.picture().child == at(4, 1)
+}
+
+test "a blocked move says why, and costs no turn" {
+  var game = seeking_for(at(9, 4)), rng = random.new(1)
+  game.aim_at(:down)
+  game.confirm(edit rng)
+  expect game.prompt() == "Mum can't go down: there's washing in the way."
+  expect game.round.moves_made() == 0
+}
+
+test "aiming the other way, or picking something else, takes the aim back" {
+  var game = seeking_for(at(9, 4)), rng = random.new(1)
+  game.aim_at(:left)
+  if each(true, false) { game.aim_at(:right) } else { game.select(:searcher(:dad)) }
+  game.confirm(edit rng)
+  expect game.round.moves_made() == 0
+}
+
+test "the child gets its step even if the player doesn't wait" {
+  var game = seeking_for(at(9, 4)), rng = random.new(1)
+  for _ in 0..2 {
+    game.aim_at(:right)
+    game.confirm(edit rng)
+  }
+
+  expect game.round.moves_made() == 2 and game.round.known.looks[2].event is :hider_stepped
+}
+
+test "the selection goes round in both directions" {
+  var game = seeking_for(at(9, 4))
+  game.select_next(-1)
+  expect game.selected == :piece(2)
+  game.select_next(1)
+  expect game.selected == :searcher(:mum)
+}
