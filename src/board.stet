@@ -36,7 +36,7 @@ table ground_color(visibility: Visibility) -> Color {
   :hidden => :numbered(234)
 }
 
-table ground_mark(visibility: Visibility) -> Str {
+pub table ground_mark(visibility: Visibility) -> Str {
   :plain  => "•"
   :feet   => "_"
   :hidden => "·"

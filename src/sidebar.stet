@@ -1,0 +1,45 @@
+// The column beside the board: how far the round has gone, and what the marks mean.
+import extra/term_ui as ui
+import extra/tui { Run, Style }
+import ./board
+import ./round
+import ./sight { Visibility }
+
+pub const width = 26
+
+// `shaded_count` is none while the shading is off.
+pub fn show(heading: Str, moves_made: Int, shaded_count: Int?) {
+  ui.column(width: :fixed(width), () => {
+    ui.label(heading, style: Style { bold: true })
+    ui.label("")
+    ui.label("{(round.turns - moves_made).with_noun("move", "moves")} until supper")
+    ui.styled_text([
+      Run { text: "■".repeat(round.turns - moves_made), style: Style { color: :yellow } },
+      Run { text: "·".repeat(moves_made), style: Style { dim: true } },
+    ])
+
+    ui.label("")
+    ground_entry(:plain, "in plain sight")
+    ground_entry(:feet, "only feet show")
+    ground_entry(:hidden, "out of sight")
+    ui.label("")
+    entry("███", Style { color: board.sheet_color }, "sheet: hides all")
+    entry("▚▚▚", Style { color: board.towel_color }, "towel: shows feet")
+    entry(board.feet_glyph, board.feet_style, "the kid's or the dog's")
+    ui.label("")
+    if shaded_count is some(count) {
+      entry("░░░", Style { color: board.shade_color }, "the kid could be here")
+      ui.label("    ({count.with_noun("square", "squares")})", style: Style { dim: true })
+    } else {
+      ui.label("Shading is off", style: Style { dim: true })
+    }
+  })
+}
+
+fn ground_entry(visibility: Visibility, meaning: Str) {
+  entry(" {board.ground_mark(visibility)} ", board.ground_style(visibility), meaning)
+}
+
+fn entry(mark: Str, style: Style, meaning: Str) {
+  ui.styled_text([Run { text: mark, style }, Run { text: " {meaning}" }], wraps: false)
+}
