@@ -23,6 +23,11 @@ pub data Picture {
   feet: List<Square> = [],
   shaded: Set<Square> = Set(),
   selected: Mover? = none,
+  is_players_child: Bool = false,
+  risky: Set<Square> = Set(),
+
+  // Which way the child left each square.
+  trail: Map<Square, Direction> = Map(),
 }
 
 // Shows just what the searchers saw.
@@ -42,6 +47,13 @@ pub table ground_mark(visibility: Visibility) -> Str {
   :hidden => "·"
 }
 
+table arrow(direction: Direction) -> Str {
+  :up    => "↑"
+  :down  => "↓"
+  :left  => "←"
+  :right => "→"
+}
+
 pub fn ground_style(visibility: Visibility) -> Style {
   color: Color = if visibility is :hidden { :numbered(243) } else { :numbered(230) }
   Style { color, background: ground_color(visibility) }
@@ -56,6 +68,8 @@ const wood = Style { color: :numbered(137) }
 pub const feet_glyph = "┘ └"
 pub const feet_style = Style { color: :numbered(16), background: :numbered(223), bold: true }
 pub const child_style = Style { color: :numbered(16), background: :numbered(208), bold: true }
+pub const trail_style = Style { color: :numbered(214), background: :numbered(52), bold: true }
+pub const risk_style = Style { color: :numbered(203), bold: true }
 const dog_style = Style { color: :numbered(231), background: :numbered(94), bold: true }
 const searcher_style = Style { color: :numbered(231), background: :numbered(25), bold: true }
 
@@ -91,9 +105,26 @@ pub fn draw(edit frame: Frame, picture: Picture) {
     draw_piece(edit frame, view, piece, :piece(index), picture.selected == :piece(index))
   }
 
+  for square in picture.risky {
+    (x, y) = middle(square)
+    frame.put(x, y, "!", Style { ..risk_style, background: ground_color(view.at(square)) })
+  }
+
+  for square, direction in picture.trail {
+    draw_figure(edit frame, square, " {arrow(direction)} ", trail_style)
+  }
+
   for searcher in Searcher.all { draw_searcher(edit frame, picture, searcher) }
   for square in picture.feet { draw_figure(edit frame, square, feet_glyph, feet_style) }
-  if picture.child is some(child) { draw_figure(edit frame, child, "Kid", child_style) }
+  if picture.child is some(child) {
+    draw_figure(
+      edit frame,
+      child,
+      if picture.is_players_child { "You" } else { "Kid" },
+      child_style,
+    )
+  }
+
   if picture.dog is some(dog) { draw_dog(edit frame, picture, dog) }
 }
 

@@ -1,0 +1,115 @@
+// A round in which the player hides. They see the whole yard, and the shading shows them what the
+// computer knows.
+import random { Rng }
+import ./board { Picture }
+import ./grid { Direction, Square }
+import ./hider
+import ./round { Round }
+import ./seeker
+import ./sight { Placing }
+import ./yard { Yard }
+
+// Before the round starts, the child can go anywhere.
+pub type Choosing { scene: Yard, spot: Square, dog: Square }
+
+pub fn Choosing.new(edit rng: Rng) -> Choosing {
+  spot = Square { column: grid.columns / 2, row: 0 }
+  Choosing { scene: yard.deal(edit rng), spot, dog: hider.place_dog(edit rng) }
+}
+
+pub fn Choosing.aim_at(edit self, direction: Direction) {
+  if @spot.toward(direction) is some(next) { @spot = next }
+}
+
+// Returns none if the spot is in plain sight, which the prompt already says.
+pub fn Choosing.confirm(self) -> Hiding? {
+  started = Round.new(@scene, Placing { child: @spot, dog: @dog }) catch _ { return none }
+  Hiding { round: started }
+}
+
+pub fn Choosing.picture(self) -> Picture {
+  Picture {
+    yard: @scene,
+    child: @spot,
+    dog: @dog,
+    is_players_child: true,
+    risky: risky_squares(@scene),
+  }
+}
+
+pub fn Choosing.prompt(self) -> Text { "Hide here? {verdict(@scene, @spot)}" }
+
+// With no aim, the child keeps still.
+pub type Hiding { pub readonly round: Round, aim: Direction? = none }
+
+// Aiming back the other way returns to the child's own square.
+pub fn Hiding.aim_at(edit self, direction: Direction) {
+  if @round.phase() is not :hider_to_step { return }
+  if @aim == direction.opposite() {
+    @aim = none
+  } else if @round.placing().child.toward(direction) is not none {
+    @aim = direction
+  }
+}
+
+pub fn Hiding.cancel(edit self) { @aim = none }
+
+fn Hiding.target(self) -> Square {
+  child = @round.placing().child
+  direction = @aim else return child
+  child.toward(direction) else panic("the child never aims at the fence")
+}
+
+// Takes the step, unless it's out of turn or into plain sight, which the prompt already says.
+pub fn Hiding.confirm(edit self, edit rng: Rng) {
+  to = Placing { child: @target(), dog: hider.wander(@round.placing().dog, edit rng) }
+  @round.step(to) catch _ { return }
+  @aim = none
+}
+
+// Makes the seeker's move, if it's due.
+pub fn Hiding.play_computer(edit self, edit rng: Rng) {
+  if @round.phase() is not :seeker_to_move { return }
+  @round.seek(seeker.choose_move(@round.known, edit rng)) catch _ {
+    panic("the computer moves legally")
+  }
+}
+
+pub fn Hiding.picture(self) -> Picture {
+  look = @round.known.latest()
+  var picture = Picture {
+    yard: look.yard,
+    child: @target(),
+    dog: @round.placing().dog,
+    is_players_child: true,
+    shaded: @round.known.shading(),
+    risky: risky_squares(look.yard),
+  }
+
+  if look.event is :seeker_moved(move) { picture.selected = move.mover }
+  if @aim is some(direction) { picture.trail[@round.placing().child] = direction }
+  picture
+}
+
+pub fn Hiding.prompt(self) -> Text {
+  if @round.phase() is not :hider_to_step { return "Mum and Dad are thinking…" }
+  question = if @aim is some(direction) { "Step {direction.name}?" } else { "Keep still?" }
+  "{question} {verdict(@round.known.latest().yard, @target())}"
+}
+
+// Returns the squares that aren't in plain sight yet, but could be after one move.
+fn risky_squares(scene: Yard) -> Set<Square> {
+  view = sight.sight_in(scene)
+  risky = sight.at_risk(scene)
+  Set.of(grid.squares().filter(square => risky.at(square) and view.at(square) is not :plain))
+}
+
+fn verdict(scene: Yard, square: Square) -> Str {
+  match (sight.sight_in(scene).at(square), sight.at_risk(scene).at(square)) {
+    (:plain, _) => "You can't: it's in plain sight."
+    (:feet, true) => "Your feet will show, and one move could find you!"
+    (:feet, false) => "Your feet will show, but no one move can find you."
+    (:hidden, true) => "You're out of sight, but one move could find you!"
+    (:hidden, false) => "You're out of sight, and no one move can find you."
+  }
+}

@@ -1,0 +1,63 @@
+import ./sketches { at, sketched }
+
+fn choosing(spot: Square) -> Choosing {
+  Choosing { scene: sketched(["SSS.SSS.tt"], at(4, 0), at(0, 0)), spot, dog: at(9, 5) }
+}
+
+// Starts a round with the child on this spot, and has the seeker slide the towel.
+fn due_to_step(spot: Square) -> Hiding {
+  var game = choosing(spot).confirm() else panic("the spot is in plain sight")
+  game.round.seek(yard.Move { mover: :piece(2), direction: :left })
+  game
+}
+
+test "the player can't start in plain sight, and is told so" {
+  var start = choosing(at(4, 1))
+  expect start.prompt() == "Hide here? You're out of sight, but one move could find you!"
+  start.aim_at(:up)
+  start.aim_at(:up)
+  expect start.spot == at(4, 0) and start.confirm() is none
+  expect start.prompt() == "Hide here? You can't: it's in plain sight."
+}
+
+test "however often the arrows are pressed, the child goes one square" {
+  var game = due_to_step(at(5, 4)), rng = random.new(1)
+  for _ in 0..3 { game.aim_at(:left) }
+  expect game.picture().child == at(4, 4) and game.round.placing().child == at(5, 4)
+  game.confirm(edit rng)
+  expect game.round.placing().child == at(4, 4)
+}
+
+test "with no aim, or an aim that's taken back or at the fence, the child keeps still" {
+  var game = due_to_step(at(0, 5)), rng = random.new(1)
+  for direction in each(List<Direction>(), [:up, :down], [:left]) { game.aim_at(direction) }
+  expect game.prompt().starts_with("Keep still?")
+  game.confirm(edit rng)
+  expect game.round.placing().child == at(0, 5) and game.round.phase() is :seeker_to_move
+}
+
+test "a step into plain sight is refused" {
+  var game = due_to_step(at(4, 1)), rng = random.new(1)
+  game.aim_at(:up)
+  game.confirm(edit rng)
+  expect game.prompt() == "Step up? You can't: it's in plain sight."
+  expect game.round.phase() is :hider_to_step
+}
+
+test "keys do nothing while the computer is thinking" {
+  var game = choosing(at(5, 4)).confirm() else panic("the spot is hidden"), rng = random.new(1)
+  game.aim_at(:left)
+  game.confirm(edit rng)
+  expect game.round.route.size == 1 and game.picture().child == at(5, 4)
+}
+
+test "a child who stays off the marked squares isn't found by the next move" {
+  var rng = random.new(each(0..5))
+  var game = Choosing.new(edit rng).confirm() else panic("the top row starts out of sight")
+  while not game.round.is_over() {
+    was_marked = game.picture().risky.has(game.round.placing().child)
+    game.play_computer(edit rng)
+    expect was_marked or game.round.phase() is not :found
+    game.confirm(edit rng)
+  }
+}
