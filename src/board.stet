@@ -63,7 +63,7 @@ pub const shade_color: Color = :numbered(135)
 pub const selected_color: Color = :numbered(226)
 pub const sheet_color: Color = :numbered(255)
 pub const towel_color: Color = :numbered(210)
-const wood = Style { color: :numbered(137) }
+pub const wood = Style { color: :numbered(137) }
 
 pub const feet_glyph = "┘ └"
 pub const feet_style = Style { color: :numbered(16), background: :numbered(223), bold: true }

@@ -1,14 +1,13 @@
 // The column beside the board: how far the round has gone, and what the marks mean.
 import extra/term_ui as ui
 import extra/tui { Run, Style }
-import ./board
+import ./board { Picture }
 import ./round
 import ./sight { Visibility }
 
 pub const width = 26
 
-// `shaded_count` is none while the shading is off.
-pub fn show(heading: Str, moves_made: Int, shaded_count: Int?) {
+pub fn show(heading: Str, moves_made: Int, picture: Picture) {
   ui.column(width: :fixed(width), () => {
     ui.label(heading, style: Style { bold: true })
     ui.label("")
@@ -27,11 +26,12 @@ pub fn show(heading: Str, moves_made: Int, shaded_count: Int?) {
     entry("▚▚▚", Style { color: board.towel_color }, "towel: shows feet")
     entry(board.feet_glyph, board.feet_style, "the kid's or the dog's")
     ui.label("")
-    if shaded_count is some(count) {
+    if not picture.risky.is_empty() { entry(" ! ", board.risk_style, "one move from sight") }
+    if not picture.shaded.is_empty() {
       entry("░░░", Style { color: board.shade_color }, "the kid could be here")
-      ui.label("    ({count.with_noun("square", "squares")})", style: Style { dim: true })
-    } else {
-      ui.label("Shading is off", style: Style { dim: true })
+      ui.label("    ({picture.shaded.size.with_noun("square", "squares")})", style: Style {
+        dim: true,
+      })
     }
   })
 }

@@ -5,6 +5,8 @@ import extra/tui { Key, Run, Style }
 import ./app { App }
 import ./board { Picture }
 import ./grid { Direction }
+import ./hiding { Choosing, Hiding }
+import ./rules
 import ./seeking { Seeking }
 import ./sidebar
 import ./story
@@ -35,7 +37,7 @@ pub fn show(edit state: App) {
     } else {
       ui.row(() => {
         ui.spacer()
-        ui.column(width: :fixed(min_columns), () => show_game(edit state))
+        ui.column(width: :fixed(min_columns), () => show_stage(edit state))
         ui.spacer()
       })
     }
@@ -44,14 +46,40 @@ pub fn show(edit state: App) {
   if is_letter_pressed('q') { ui.quit() }
 }
 
-fn show_game(edit state: App) {
-  show_page(seeking_page(state.game), state.shows_shading)
-  handle_seeking(edit state.game, edit state.rng)
+fn show_stage(edit state: App) {
+  match edit state.stage {
+    :menu => return show_menu(edit state)
+    :seeking(game) => {
+      show_page(seeking_page(game), state.shows_shading)
+      handle_seeking(edit game, edit state.rng)
+    }
+    :choosing(start) => {
+      show_page(choosing_page(start), state.shows_shading)
+      if pressed_arrow() is some(direction) { start.aim_at(direction) }
+      if is_confirm_pressed() and start.confirm() is some(game) { state.stage = :hiding(game) }
+    }
+    :hiding(game) => {
+      show_page(hiding_page(game), state.shows_shading)
+      handle_hiding(edit game, edit state.rng)
+    }
+  }
+
   if is_letter_pressed('s') { state.shows_shading = not state.shows_shading }
 }
 
+fn show_menu(edit state: App) {
+  rules.show()
+  ui.label("")
+  ui.row(padding: (3, 0), () => show_keys([
+    ("1", "play the seeker"),
+    ("2", "play the hider"),
+    ("q", "quit"),
+  ]))
+  if ui.is_pressed(:char('1')) { state.start(:seeker) }
+  if ui.is_pressed(:char('2')) { state.start(:hider) }
+}
+
 fn show_page(take page: Page, shows_shading: Bool) {
-  shaded_count = if shows_shading { page.picture.shaded.size } else { none }
   if not shows_shading { page.picture.shaded = Set() }
 
   ui.label(" Feet Beneath the Sheets", style: Style { bold: true })
@@ -60,7 +88,7 @@ fn show_page(take page: Page, shows_shading: Bool) {
       board.draw(edit frame, page.picture)
     })
 
-    sidebar.show(page.heading, page.moves_made, shaded_count)
+    sidebar.show(page.heading, page.moves_made, page.picture)
   })
 
   ui.column(height: :fixed(2), () => {
@@ -103,6 +131,40 @@ fn handle_seeking(edit game: Seeking, edit rng: Rng) {
   if ui.is_pressed(:escape) { game.cancel() }
   if is_confirm_pressed() { game.confirm(edit rng) }
   if game.round.phase() is :hider_to_step and has_paused(game.round.moves_made()) {
+    game.play_computer(edit rng)
+  }
+}
+
+fn choosing_page(start: Choosing) -> Page {
+  Page {
+    heading: "You're hiding",
+    picture: start.picture(),
+    moves_made: 0,
+    news: [
+      "Mum and Dad are counting, with their eyes shut.",
+      "Go anywhere that's out of plain sight.",
+    ],
+    prompt: start.prompt(),
+    keys: [("arrows", "look for a spot"), ("Enter", "hide there")],
+  }
+}
+
+fn hiding_page(game: Hiding) -> Page {
+  Page {
+    heading: "You're hiding",
+    picture: game.picture(),
+    moves_made: game.round.moves_made(),
+    news: story.tell_turn(game.round.known.looks),
+    prompt: if game.round.is_over() { "The round is over." } else { game.prompt() },
+    keys: [("arrows", "aim"), ("Enter", "step, or keep still")],
+  }
+}
+
+fn handle_hiding(edit game: Hiding, edit rng: Rng) {
+  if pressed_arrow() is some(direction) { game.aim_at(direction) }
+  if ui.is_pressed(:escape) { game.cancel() }
+  if is_confirm_pressed() { game.confirm(edit rng) }
+  if game.round.phase() is :seeker_to_move and has_paused(game.round.moves_made()) {
     game.play_computer(edit rng)
   }
 }

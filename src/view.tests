@@ -24,8 +24,31 @@ fn Player.wait(edit self, time: Duration) -> Text {
   @screen()
 }
 
-test "the seeker aims and confirms, and the child steps after a pause" {
+fn Player.seeking(seed: u64) -> Player {
+  var player = Player.new(seed)
+  _ = player.press("1")
+  player
+}
+
+test "the title screen has all of the rules, and offers both sides" {
+  screen = Player.new(1).screen()
+  expect screen.contains("Feet Beneath the Sheets") and screen.contains("until supper.")
+  expect screen.contains("1 play the seeker  2 play the hider")
+}
+
+test "the hider picks a spot, and steps after the computer has moved" {
   var player = Player.new(1)
+  expect player.press("2{left}").contains("Hide here?")
+  expect player.press("\r").contains("thinking")
+  answered = player.wait(1s)
+  expect answered.contains("19 moves") and answered.contains("Keep still?")
+  expect player.press(right).contains("Step right?")
+  expect player.press(" ").contains("secret step")
+  expect player.wait(1s).contains("18 moves")
+}
+
+test "the seeker aims and confirms, and the child steps after a pause" {
+  var player = Player.seeking(1)
   expect player.screen().contains("20 moves until supper")
   expect player.press("2{right}").contains("Dad would go right")
   moved = player.press("\r")
@@ -34,18 +57,18 @@ test "the seeker aims and confirms, and the child steps after a pause" {
 }
 
 test "washing is picked by its letter in either case, or by Tab" {
-  expect Player.new(1).press(each("b", "B", "\t\t\t", "c\x1b[Z")).contains("‹B›")
+  expect Player.seeking(1).press(each("b", "B", "\t\t\t", "c\x1b[Z")).contains("‹B›")
 }
 
 test "s turns the shading off and on" {
-  var player = Player.new(1)
+  var player = Player.seeking(1)
   expect player.screen().contains("░")
   expect not player.press("s").contains("░")
   expect player.press("s").contains("░")
 }
 
 test "a window that's too small says so, and takes no moves" {
-  var player = Player.new(1)
+  var player = Player.seeking(1)
   player.session.resize(each((79, 24), (80, 23)))
   expect player.press("{left}\r").contains("needs a window of 80 by 24")
   player.session.resize((100, 30))

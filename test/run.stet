@@ -28,6 +28,8 @@ fn main() {
   :started(child) = exec.start(program, options) else panic("it didn't start")
   terminal = Exec.stream(child, :input) else panic("it has no terminal")
   var screen = tui.Pane.new(80, 24, 0)
+  wait_for(terminal, edit screen, "play the seeker")
+  terminal.add("1".bytes)
   wait_for(terminal, edit screen, "20 moves until supper")
   terminal.add("\x1b[D\r".bytes)
   wait_for(terminal, edit screen, "Mum went left")

@@ -1,0 +1,43 @@
+// The title screen, which also says how to play.
+import extra/term_ui as ui
+import extra/tui { Frame, Style }
+import ./board
+import ./round
+import ./sight
+
+const paragraphs: List<Text> = [
+  "A kid is hiding among the washing. Each turn the seeker moves Mum or Dad one square, or slides one piece of washing one peg. Then the kid takes a secret step, or keeps still. The dog wanders too.",
+  "Mum and Dad see {sight.range} squares in every direction. Long sheets hide everything. Short towels show feet, but not whose. The kid and the dog can duck under washing, but Mum and Dad need a gap.",
+  "The seeker wins by getting the kid in plain sight. The kid wins by staying hidden for {round.turns} moves, until supper.",
+]
+
+pub fn show() {
+  ui.canvas(height: :fixed(8), (edit frame) => draw_banner(edit frame))
+  ui.column(height: :fixed(13), gap: 1, padding: (4, 0), () => {
+    for paragraph in paragraphs { ui.text(paragraph) }
+  })
+}
+
+// The title hangs on a sheet, between two towels with feet beneath them.
+fn draw_banner(edit frame: Frame) {
+  frame.put(4, 1, "┏{"─".repeat(70)}┓", board.wood)
+  for row in 2..7 {
+    frame.put(4, row, "┃", board.wood)
+    frame.put(75, row, "┃", board.wood)
+  }
+
+  frame.put(2, 6, "ʷ".repeat(76), Style { color: :numbered(107) })
+
+  sheet = Style { color: board.sheet_color }
+  for row in 1..6 { frame.put(23, row, "█".repeat(34), sheet) }
+  frame.put(28, 3, "Feet Beneath the Sheets", Style { ..sheet, bold: true, reverse: true })
+
+  for column in [9, 61] {
+    for row in 1..4 {
+      frame.put(column, row, "▚".repeat(10), Style { color: board.towel_color })
+    }
+
+    frame.put(column + 3, 4, "│ │", Style { color: board.feet_style.background })
+    frame.put(column + 2, 5, "─┘ └─", Style { color: board.feet_style.background })
+  }
+}
