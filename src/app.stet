@@ -1,10 +1,21 @@
 // The whole state of the program, and how one stage leads to the next. It knows nothing about keys.
 import random { Rng }
 import ./hiding { Choosing, Hiding }
+import ./replay { Replay }
 import ./seeking { Seeking }
 
 pub type Side = seeker | hider
-pub type Stage = menu | seeking(Seeking) | choosing(Choosing) | hiding(Hiding)
+
+pub fn Side.other(self) -> Side {
+  if self is :seeker { :hider } else { :seeker }
+}
+
+pub type Stage =
+  | menu
+  | seeking(Seeking)
+  | choosing(Choosing)
+  | hiding(Hiding)
+  | replay(Replay, Side)
 
 pub data App { stage: Stage = :menu, rng: Rng, shows_shading: Bool = true }
 
@@ -14,5 +25,14 @@ pub fn App.start(edit self, side: Side) {
   @stage = match side {
     :seeker => :seeking(Seeking.new(edit @rng))
     :hider => :choosing(Choosing.new(edit @rng))
+  }
+}
+
+// Moves on to the replay if the round has just ended.
+pub fn App.replay_if_over(edit self) {
+  match @stage {
+    :seeking(game) if game.round.is_over() => @stage = :replay(Replay.new(game.round), :seeker)
+    :hiding(game) if game.round.is_over() => @stage = :replay(Replay.new(game.round), :hider)
+    else => {}
   }
 }

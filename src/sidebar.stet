@@ -26,6 +26,7 @@ pub fn show(heading: Str, moves_made: Int, picture: Picture) {
     entry("▚▚▚", Style { color: board.towel_color }, "towel: shows feet")
     entry(board.feet_glyph, board.feet_style, "the kid's or the dog's")
     ui.label("")
+    if not picture.trail.is_empty() { entry(" → ", board.trail_style, "the kid's route") }
     if not picture.risky.is_empty() { entry(" ! ", board.risk_style, "one move from sight") }
     if not picture.shaded.is_empty() {
       entry("░░░", Style { color: board.shade_color }, "the kid could be here")

@@ -2,10 +2,11 @@
 import random { Rng }
 import extra/term_ui as ui
 import extra/tui { Key, Run, Style }
-import ./app { App }
+import ./app { App, Side }
 import ./board { Picture }
 import ./grid { Direction }
 import ./hiding { Choosing, Hiding }
+import ./replay { Replay }
 import ./rules
 import ./seeking { Seeking }
 import ./sidebar
@@ -13,6 +14,10 @@ import ./story
 
 // The computer waits this long, so that the player sees each half of a turn.
 const computer_pause = 700ms
+
+// How long the last moment of a round is shown before its replay, and then each look in it.
+const opening_time = 2500ms
+const replay_pace = 400ms
 
 const min_columns = 80
 const min_rows = 24
@@ -62,8 +67,14 @@ fn show_stage(edit state: App) {
       show_page(hiding_page(game), state.shows_shading)
       handle_hiding(edit game, edit state.rng)
     }
+    :replay(ended, side) => {
+      show_page(replay_page(ended, side), state.shows_shading)
+      handle_replay(edit ended)
+      if pressed_rematch(side) is some(next_side) { state.start(next_side) }
+    }
   }
 
+  state.replay_if_over()
   if is_letter_pressed('s') { state.shows_shading = not state.shows_shading }
 }
 
@@ -115,7 +126,7 @@ fn seeking_page(game: Seeking) -> Page {
     picture: game.picture(),
     moves_made: game.round.moves_made(),
     news: story.tell_turn(game.round.known.looks),
-    prompt: if game.round.is_over() { "The round is over." } else { game.prompt() },
+    prompt: game.prompt(),
     keys: [("1 2 a-o Tab", "pick"), ("arrows", "aim"), ("Enter", "move")],
   }
 }
@@ -155,7 +166,7 @@ fn hiding_page(game: Hiding) -> Page {
     picture: game.picture(),
     moves_made: game.round.moves_made(),
     news: story.tell_turn(game.round.known.looks),
-    prompt: if game.round.is_over() { "The round is over." } else { game.prompt() },
+    prompt: game.prompt(),
     keys: [("arrows", "aim"), ("Enter", "step, or keep still")],
   }
 }
@@ -167,6 +178,38 @@ fn handle_hiding(edit game: Hiding, edit rng: Rng) {
   if game.round.phase() is :seeker_to_move and has_paused(game.round.moves_made()) {
     game.play_computer(edit rng)
   }
+}
+
+fn replay_page(ended: Replay, side: Side) -> Page {
+  is_found = ended.round.phase() is :found
+  moves = ended.round.moves_made().with_noun("move", "moves")
+  Page {
+    heading: if ended.motion is :opening { "The round is over" } else { "Replay" },
+    picture: Picture { ..ended.picture(), is_players_child: side is :hider },
+    moves_made: ended.moves_made(),
+    news: story.tell_turn(ended.looks_so_far()),
+    prompt: match (side, is_found) {
+      (:seeker, true) => "You win! You found the kid in {moves}."
+      (:seeker, false) => "Supper time, and the kid is still hidden. You lose."
+      (:hider, true) => "Mum and Dad found you in {moves}. You lose."
+      (:hider, false) => "Supper time, and they never found you. You win!"
+    },
+    keys: [("← →", "step"), ("Space", "play/pause"), ("r", "rematch"), ("x", "swap sides")],
+  }
+}
+
+fn handle_replay(edit ended: Replay) {
+  if ui.is_pressed(:left) { ended.back() }
+  if ui.is_pressed(:right) { ended.forward() }
+  if ui.is_pressed(:char(' ')) { ended.play_or_pause() }
+  if ended.motion is :opening and ui.after("opening", opening_time) { ended.play() }
+  if ended.motion is :playing and ui.every("replay", replay_pace) { ended.play() }
+}
+
+// Returns the side to play next. These keys do nothing during a round, so that a player who types
+// ahead doesn't skip the replay.
+fn pressed_rematch(side: Side) -> Side? {
+  if is_letter_pressed('r') { side } else if is_letter_pressed('x') { side.other() } else { none }
 }
 
 fn has_paused(moves_made: Int) -> Bool { ui.after("pause {moves_made}", computer_pause) }

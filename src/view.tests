@@ -74,3 +74,39 @@ test "a window that's too small says so, and takes no moves" {
   player.session.resize((100, 30))
   expect player.screen().contains("20 moves until supper")
 }
+
+// Returns a player who has walked Mum to and fro until supper.
+fn after_an_idle_search() -> Player {
+  var player = Player.seeking(1)
+  _ = player.press("{left}\r{right}\r".repeat(10))
+  player
+}
+
+test "a round ends with its result, and then replays itself" {
+  var player = after_an_idle_search()
+  ending = player.screen()
+  expect ending.contains("the kid is still hidden. You lose.") and ending.contains("Kid")
+  expect player.wait(3s).contains("Ready or not")
+  expect player.wait(replay_pace).contains("Mum went left")
+  expect player.press(" ").contains("19 moves") and player.wait(10s).contains("19 moves")
+  expect player.press(left).contains("20 moves")
+}
+
+test "after a round, r plays the same side again and x swaps" {
+  (key, heading) = each(("r", "You're seeking"), ("x", "You're hiding"))
+  var player = after_an_idle_search()
+  screen = player.press(key)
+  expect screen.contains(heading) and screen.contains("20 moves until supper")
+}
+
+test "a hider who never moves is found" {
+  var player = Player.new(1)
+  var screen = player.press("2\r")
+  for _ in 0..20 {
+    screen = player.wait(1s)
+    if screen.contains("The round is over") { break }
+    _ = player.press("\r")
+  }
+
+  expect screen.contains("Found you!") and screen.contains("You lose.")
+}
