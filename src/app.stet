@@ -17,7 +17,12 @@ pub type Stage =
   | hiding(Hiding)
   | replay(Replay, Side)
 
-pub data App { stage: Stage = :menu, rng: Rng, shows_shading: Bool = true }
+pub data App {
+  stage: Stage = :menu,
+  rng: Rng,
+  shows_shading: Bool = true,
+  shows_rules: Bool = false,
+}
 
 pub fn App.new(seed: u64) -> App { App { rng: random.new(seed) } }
 

@@ -52,6 +52,7 @@ pub fn show(edit state: App) {
 }
 
 fn show_stage(edit state: App) {
+  if state.shows_rules { return show_rules(edit state) }
   match edit state.stage {
     :menu => return show_menu(edit state)
     :seeking(game) => {
@@ -76,6 +77,7 @@ fn show_stage(edit state: App) {
 
   state.replay_if_over()
   if is_letter_pressed('s') { state.shows_shading = not state.shows_shading }
+  if ui.is_pressed(:char('?')) { state.shows_rules = true }
 }
 
 fn show_menu(edit state: App) {
@@ -88,6 +90,16 @@ fn show_menu(edit state: App) {
   ]))
   if ui.is_pressed(:char('1')) { state.start(:seeker) }
   if ui.is_pressed(:char('2')) { state.start(:hider) }
+}
+
+// The round waits while these are shown, since its timers aren't drawn.
+fn show_rules(edit state: App) {
+  rules.show()
+  ui.label("")
+  ui.row(padding: (3, 0), () => show_keys([("Enter", "back to the yard"), ("q", "quit")]))
+  if is_confirm_pressed() or ui.is_pressed(:escape) or ui.is_pressed(:char('?')) {
+    state.shows_rules = false
+  }
 }
 
 fn show_page(take page: Page, shows_shading: Bool) {
@@ -107,7 +119,7 @@ fn show_page(take page: Page, shows_shading: Bool) {
   })
 
   ui.label(" {page.prompt}", style: Style { color: :yellow, bold: true })
-  show_keys(page.keys + [("s", "shading"), ("q", "quit")])
+  show_keys(page.keys + [("s", "shading"), ("?", "rules"), ("q", "quit")])
 }
 
 fn show_keys(keys: [(Text, Text)]) {
@@ -194,7 +206,12 @@ fn replay_page(ended: Replay, side: Side) -> Page {
       (:hider, true) => "Mum and Dad found you in {moves}. You lose."
       (:hider, false) => "Supper time, and they never found you. You win!"
     },
-    keys: [("← →", "step"), ("Space", "play/pause"), ("r", "rematch"), ("x", "swap sides")],
+    keys: [
+      ("← →", "step"),
+      ("Space", if ended.motion is :playing { "pause" } else { "play" }),
+      ("r", "rematch"),
+      ("x", "swap sides"),
+    ],
   }
 }
 

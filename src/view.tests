@@ -110,3 +110,10 @@ test "a hider who never moves is found" {
 
   expect screen.contains("Found you!") and screen.contains("You lose.")
 }
+
+test "? shows the rules, and the round waits for them" {
+  var player = Player.new(1)
+  expect player.press("2\r?").contains("The dog wanders too.")
+  _ = player.wait(10s)
+  expect player.press(each("\r", "?")).contains("20 moves until supper")
+}
