@@ -37,7 +37,7 @@ pub fn Picture.of(look: Look) -> Picture {
 
 table ground_color(visibility: Visibility) -> Color {
   :plain  => :numbered(107)
-  :feet   => :numbered(64)
+  :feet   => :numbered(22)
   :hidden => :numbered(234)
 }
 

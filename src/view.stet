@@ -118,7 +118,7 @@ fn show_page(take page: Page, shows_shading: Bool) {
     for line in page.news { ui.label(" {line}") }
   })
 
-  ui.label(" {page.prompt}", style: Style { color: :yellow, bold: true })
+  ui.label(" {page.prompt}", style: Style { bold: true })
   show_keys(page.keys + [("s", "shading"), ("?", "rules"), ("q", "quit")])
 }
 
