@@ -76,6 +76,8 @@ pub fn Hiding.play_computer(edit self, edit rng: Rng) {
 }
 
 pub fn Hiding.picture(self) -> Picture {
+  claim result.shaded == @round.known.shading()
+
   look = @round.known.latest()
   var picture = Picture {
     yard: look.yard,

@@ -1,4 +1,4 @@
-// feet [--seed N]
+// feet [SEED]
 //
 // Plays Feet Beneath the Sheets on the terminal until the user quits.
 import cli
@@ -11,10 +11,10 @@ import ./view
 
 // Feet Beneath the Sheets, a game of hide-and-seek among the washing.
 data Options {
-  seed: u64?,  // repeat the same yards and the same luck
+  seed: u64?,  // a number that repeats the same yards and the same luck
 }
 
-Options is cli.Cli { seed as "--seed N" }
+Options is cli.Cli { seed as "SEED" }
 
 // How long the program has to finish after a signal such as SIGTERM.
 const time_to_stop = 5s

@@ -18,8 +18,10 @@ pub type Seeking {
 pub fn Seeking.new(edit rng: Rng) -> Seeking {
   scene = yard.deal(edit rng)
   placing = Placing { child: hider.choose_start(scene, edit rng), dog: hider.place_dog(edit rng) }
-  Seeking { round: Round.new(scene, placing) catch _ { panic("the computer hides out of sight") } }
+  Seeking.of(Round.new(scene, placing) catch _ { panic("the computer hides out of sight") })
 }
+
+pub fn Seeking.of(started: Round) -> Seeking { Seeking { round: started } }
 
 pub fn Seeking.movers(self) -> List<Mover> { @round.known.latest().yard.movers() }
 
@@ -58,7 +60,14 @@ pub fn Seeking.play_computer(edit self, edit rng: Rng) {
   }
 }
 
-pub fn Seeking.picture(self) -> Picture { seekers_picture(@round.known, @selected, @aim) }
+pub fn Seeking.picture(self) -> Picture {
+  claim result.shaded == @round.known.shading()
+
+  // The child is never drawn until it's been found.
+  claim (result.child is not none) == (@round.phase() is :found)
+
+  seekers_picture(@round.known, @selected, @aim)
+}
 
 // This isn't given the Round, so it can't show what the searchers haven't seen. A preview moves the
 // sightlines, but shows nobody new in them.

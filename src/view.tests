@@ -1,3 +1,8 @@
+import ./round { Round }
+import ./sight { Placing }
+import ./sketches { at }
+import ./yard
+
 const left = "\x1b[D"
 const right = "\x1b[C"
 
@@ -8,10 +13,11 @@ fn Player.new(seed: u64) -> Player {
   Player { state: App.new(seed), session: ui.Session.new((80, 24)) }
 }
 
-fn Player.screen(edit self) -> Text {
-  frame = @session.render((edit provider) => with ui.View = edit provider { show(edit @state) })
-  frame.text()
+fn Player.frame(edit self) -> tui.Frame {
+  @session.render((edit provider) => with ui.View = edit provider { show(edit @state) })
 }
+
+fn Player.screen(edit self) -> Text { @frame().text() }
 
 // Each of these returns the screen afterward.
 fn Player.press(edit self, keys: Str) -> Text {
@@ -116,4 +122,58 @@ test "? shows the rules, and the round waits for them" {
   expect player.press("2\r?").contains("The dog wanders too.")
   _ = player.wait(10s)
   expect player.press(each("\r", "?")).contains("20 moves until supper")
+}
+
+test "the seeker's whole screen is the same wherever the unseen child and dog are" {
+  var rng = random.new(each(0..3))
+  scene = yard.deal(edit rng)
+
+  // The top row is further from the searchers than they can see, even after one move.
+  histories = [(at(0, 0), at(9, 0)), (at(7, 0), at(2, 0))].map(((child, dog)) => {
+    var player = Player.new(1)
+    player.state.stage = :seeking(Seeking.of(Round.new(scene, Placing { child, dog })))
+    var frames = List<List<List<Run>>>()
+    for keys in ["", "a{right}", "s", "s", "2\x1b[A", left, "\r"] {
+      player.session.send_keys(keys)
+      frames.push(player.frame().runs())
+    }
+
+    frames
+  })
+
+  expect histories[0] == histories[1]
+}
+
+// An arrow mostly comes with its Enter, so that rounds get played to their end.
+table Input   | keys: Str {
+  move_up     | "\x1b[A\r"
+  move_down   | "\x1b[B\r"
+  move_left   | "\x1b[D\r"
+  move_right  | "\x1b[C\r"
+  keep_still  | " "
+  aim         | "\x1b[D"
+  mum         | "1"
+  dad         | "2"
+  next        | "\t"
+  last_piece  | "o"
+  escape      | "\x1b[27u"
+  shading     | "s"
+  rules_twice | "??"
+  rematch     | "r"
+  swap        | "x"
+}
+
+test "whatever is typed, nothing panics or is cut off" {
+  set_time_limit(120s)
+  seed = each(0..4)
+  var player = Player.new(u64(seed)), rng = random.new(seed), replays = 0
+  _ = player.press(if seed % 2 == 0 { "1" } else { "2" })
+  for _ in 0..300 {
+    _ = player.press(Input.all[rng.below(Input.all.size)].keys)
+    screen = player.wait(if rng.below(2) == 0 { 1s } else { 100ms })
+    expect screen.contains("q quit") and not screen.replace("thinking…", "").contains("…")
+    if player.state.stage is :replay(_, _) { replays += 1 }
+  }
+
+  expect replays > 0
 }

@@ -1,6 +1,6 @@
 // Types into the built program, PROGRAM, on a terminal of its own, and checks what it draws.
 //
-// Keep this to starting, a key or two and quitting. Test whole screens with a ui.Session.
+// It plays the longest round there can be as the seeker, and then a turn as the hider.
 import exec
 import net
 import settings
@@ -25,14 +25,17 @@ fn main() {
     input_permit: exec.any_input(),
   }
 
-  :started(child) = exec.start(program, options) else panic("it didn't start")
+  :started(child) = exec.start("{program} 1", options) else panic("it didn't start")
   terminal = Exec.stream(child, :input) else panic("it has no terminal")
   var screen = tui.Pane.new(80, 24, 0)
   wait_for(terminal, edit screen, "play the seeker")
   terminal.add("1".bytes)
   wait_for(terminal, edit screen, "20 moves until supper")
-  terminal.add("\x1b[D\r".bytes)
-  wait_for(terminal, edit screen, "Mum went left")
+  terminal.add("\x1b[D\r\x1b[C\r".repeat(10).bytes)
+  wait_for(terminal, edit screen, "the kid is still hidden")
+  wait_for(terminal, edit screen, "Replay")
+  terminal.add("x\r".bytes)
+  wait_for(terminal, edit screen, "Keep still?")
   terminal.add("q".bytes)
 
   // Read to the end, since it can't end while the terminal's buffer is full.
