@@ -16,10 +16,19 @@ pub table Cloth | pegs: Int | title: Str {
 pub data Piece { cloth: Cloth, line: Line, start: Column }
 
 // Returns the column just past the piece's right edge.
-pub fn Piece.end(self) -> Int { @start + @cloth.pegs }
+pub fn Piece.end(self) -> Int {
+  claim result == @start + if @cloth is :sheet { 3 } else { 2 }
 
-pub fn Piece.covers(self, line: Int, column: Int) -> Bool {
+  @start + @cloth.pegs
+}
+
+fn Piece.covers(self, line: Int, column: Int) -> Bool {
   @line == line and @start <= column < @end()
+}
+
+// The claims use this, so that they don't share a slip in `covers` or `overlaps`.
+spec fn hangs_on(piece: Piece, line: Int, column: Int) -> Bool {
+  piece.line == line and piece.start <= column and column < piece.end()
 }
 
 fn Piece.overlaps(self, other: Piece) -> Bool {
@@ -49,6 +58,13 @@ pub type Yard {
     every b in 0..@washing.size { a == b or not @washing[a].overlaps(@washing[b]) }
   }
   claim @mum != @dad
+
+// No peg holds two pieces.
+pub proof fn washing_never_overlaps(yard: Yard, a: Size, b: Size, line: Int, column: Int) {
+  require a < b < yard.washing.size
+
+  claim not (hangs_on(yard.washing[a], line, column) and hangs_on(yard.washing[b], line, column))
+}
 
 // Returns a yard with bare lines, or none if the searchers would share a square.
 pub fn Yard.bare(mum: Square, dad: Square) -> Yard? {
@@ -96,18 +112,20 @@ pub spec fn is_moved(before: Yard, move: Move, after: Yard) -> Bool {
 }
 
 spec fn is_walked(yard: Yard, from: Square, direction: Direction, to: Square) -> Bool {
-  to.column == from.column + direction.columns
+  grid.is_step(from, to)
+    and to != from
+    and to.column == from.column + direction.columns
     and to.row == from.row + direction.rows
     and every piece in yard.washing {
-      from.row == to.row or not piece.covers(min(from.row, to.row), from.column)
+      from.row == to.row or not hangs_on(piece, min(from.row, to.row), from.column)
     }
 }
 
 spec fn is_slid(before: Piece, direction: Direction, after: Piece) -> Bool {
   after.cloth == before.cloth
     and after.line == before.line
-    and direction is :left | :right
-    and after.start == before.start + direction.columns
+    and ((direction is :left and after.start == before.start - 1)
+      or (direction is :right and after.start == before.start + 1))
 }
 
 // Returns the yard as it would be after this move.
