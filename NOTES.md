@@ -13,3 +13,15 @@ SPEC.md is a brief, so these were decided here.
 4. Nobody peeks. The computer seeker knows only what was seen, and so does a player who seeks.
 5. A turn moves one searcher one square, or one piece of washing one peg. Washing never overlaps or leaves its line.
 6. I'm found exactly when I'm in plain sight, and the round ends then or after 20 turns.
+
+## Other rules
+- The yard is 10 squares by 6, with a washing line between each two rows. Each line has a sheet, a towel and one more of either. A sheet is three pegs wide, and a towel two.
+- A sightline runs between the middles of two squares. Where it passes exactly between two pegs it takes the clearer one, so an edge alone doesn't block it. People and the dog block nothing.
+- The searchers look after the seeker's move, and again after the child's step. The last turn has no step.
+- The searchers start in the bottom row, and can't share a square. The seeker can't pass, and a blocked move costs no turn.
+- The child starts anywhere out of plain sight, and can never step into it.
+- The dog starts anywhere, and may share a square with anyone. Two lots of feet on one square look like one.
+- The hider, player or computer, sees the whole yard, including the dog.
+- The shading starts on. It assumes nothing about how the child or the dog likes to move.
+- A preview shows the new sightlines, but not who is in them.
+- In a window under 80 by 24, the game waits and only quitting works.
