@@ -18,6 +18,27 @@ pub type Round { pub readonly known: Knowledge, pub readonly route: List<Placing
   // The last turn has no step, since nobody would look for the child after it.
   claim @route.size <= 2 * turns
 
+  // The seeker's moves and the child's steps take turns, and each is recorded as what it was.
+  claim @known.looks[0].event is :start
+  claim every at in 1..@known.looks.size {
+    comes_next(@known.looks[at - 1], @known.looks[at], is_seekers_turn: at % 2 == 1)
+  }
+
+// Says that `after` can be the look after `before`. Nothing comes after the child is found.
+spec fn comes_next(before: Look, after: Look, is_seekers_turn: Bool) -> Bool {
+  before.seen.child is none and match after.event {
+    :start => false
+    :seeker_moved(move) => is_seekers_turn and yard.is_moved(before.yard, move, after.yard)
+    :hider_stepped => not is_seekers_turn and after.yard == before.yard and after.seen.child is none
+  }
+}
+
+// Says that `after` has all of the looks in `before`, and then one more, which follows this event.
+pub spec fn records(before: Round, event: Event, after: Round) -> Bool {
+  after.known.looks == before.known.looks + [after.known.latest()]
+    and after.known.latest().event == event
+}
+
 fn look(event: Event, scene: Yard, placing: Placing) -> Look {
   view = sight.sight_in(scene)
   Look { event, yard: scene, sight: view, seen: sight.sighting(view, placing) }
@@ -27,7 +48,9 @@ fn look(event: Event, scene: Yard, placing: Placing) -> Look {
 pub fn Round.new(scene: Yard, placing: Placing) -> Round {
   claim fails == (sight.sight_in(scene).at(placing.child) is :plain)
   claim if succeeds {
-    result.route == [placing] and result.phase() is :seeker_to_move
+    result.route == [placing]
+      and result.known.latest().yard == scene
+      and result.phase() is :seeker_to_move
   }
 
   first = look(:start, scene, placing)
@@ -40,6 +63,8 @@ pub fn Round.placing(self) -> Placing { @route[@route.size - 1] }
 pub fn Round.phase(self) -> Phase {
   claim (result is :found) == (@known.latest().sight.at(@placing().child) is :plain)
   claim (result is :stayed_hidden) == (result is not :found and @moves_made() == 20)
+  claim if result is :seeker_to_move { @known.latest().event is :start | :hider_stepped }
+  claim if result is :hider_to_step { @known.latest().event is :seeker_moved(_) }
 
   if @known.latest().seen.child is not none {
     :found
@@ -52,15 +77,25 @@ pub fn Round.phase(self) -> Phase {
   }
 }
 
-pub fn Round.is_over(self) -> Bool { @phase() is :found | :stayed_hidden }
+pub fn Round.is_over(self) -> Bool {
+  claim result == (@known.latest().seen.child is not none or @moves_made() == 20)
 
-pub fn Round.moves_made(self) -> Int { @route.size / 2 }
+  @phase() is :found | :stayed_hidden
+}
+
+pub fn Round.moves_made(self) -> Int {
+  claim result == @known.looks.count(each => each.event is :seeker_moved(_))
+
+  proof every_other_look_is_a_move(@known.looks)
+  @route.size / 2
+}
 
 // Makes the seeker's move.
 pub fn Round.seek(edit self, move: Move) {
   claim if fails { identical(self, old self) }
   claim if succeeds {
     (old self).phase() is :seeker_to_move
+      and records(old self, :seeker_moved(move), self)
       and @route == old @route + [(old self).placing()]
       and yard.is_moved((old self).known.latest().yard, move, @known.latest().yard)
   }
@@ -81,7 +116,9 @@ pub fn Round.step(edit self, to: Placing) {
       and sight.sight_in((old self).known.latest().yard).at(to.child) is not :plain)
   claim if fails { identical(self, old self) }
   claim if succeeds {
-    @route == old @route + [to] and @known.latest().yard == (old self).known.latest().yard
+    records(old self, :hider_stepped, self)
+      and @route == old @route + [to]
+      and @known.latest().yard == (old self).known.latest().yard
   }
 
   if @phase() is not :hider_to_step { fail Refusal.out_of_turn }
@@ -101,4 +138,12 @@ pub proof fn the_child_is_always_shaded(round: Round) {
   claim round.known.shading().has(round.placing().child)
 
   knowledge.no_possible_square_is_left_out(round.known, round.route)
+}
+
+proof fn every_other_look_is_a_move(looks: [Look]) {
+  require every at in 0..looks.size { (looks[at].event is :seeker_moved(_)) == (at % 2 == 1) }
+
+  claim looks.count(each => each.event is :seeker_moved(_)) == looks.size / 2
+
+  if looks.size > 0 { every_other_look_is_a_move(looks[..looks.size - 1]) }
 }
