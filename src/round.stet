@@ -92,10 +92,12 @@ pub fn Round.moves_made(self) -> Int {
 
 // Makes the seeker's move.
 pub fn Round.seek(edit self, move: Move) {
+  claim succeeds
+    == ((old self).phase() is :seeker_to_move
+      and yard.is_legal((old self).known.latest().yard, move))
   claim if fails { identical(self, old self) }
   claim if succeeds {
-    (old self).phase() is :seeker_to_move
-      and records(old self, :seeker_moved(move), self)
+    records(old self, :seeker_moved(move), self)
       and @route == old @route + [(old self).placing()]
       and yard.is_moved((old self).known.latest().yard, move, @known.latest().yard)
   }

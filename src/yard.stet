@@ -85,6 +85,10 @@ pub fn Yard.square_of(self, searcher: Searcher) -> Square {
 }
 
 pub fn Yard.movers(self) -> List<Mover> {
+  claim every mover: Mover {
+    result.has(mover) == if mover is :piece(index) { index < @washing.size } else { true }
+  }
+
   var movers: List<Mover> = [:searcher(:mum), :searcher(:dad)]
   for index in 0..@washing.size { movers.push(:piece(index)) }
   movers
@@ -128,8 +132,39 @@ spec fn is_slid(before: Piece, direction: Direction, after: Piece) -> Bool {
       or (direction is :right and after.start == before.start + 1))
 }
 
+// Says that nothing is in the way of this move.
+pub spec fn is_legal(yard: Yard, move: Move) -> Bool {
+  match move.mover {
+    :searcher(:mum) => can_walk(yard, yard.mum, move.direction, other: yard.dad)
+    :searcher(:dad) => can_walk(yard, yard.dad, move.direction, other: yard.mum)
+    :piece(index) => index < yard.washing.size and match move.direction {
+      :left => is_bare(yard, yard.washing[index].line, yard.washing[index].start - 1)
+      :right => is_bare(yard, yard.washing[index].line, yard.washing[index].end())
+      :up | :down => false
+    }
+  }
+}
+
+spec fn can_walk(yard: Yard, from: Square, direction: Direction, other: Square) -> Bool {
+  (column, row) = (from.column, from.row)
+  match direction {
+    :left => column > 0 and (column - 1 != other.column or row != other.row)
+    :right => column + 1 < grid.columns and (column + 1 != other.column or row != other.row)
+    :up => is_bare(yard, row - 1, column) and (column != other.column or row - 1 != other.row)
+    :down => is_bare(yard, row, column) and (column != other.column or row + 1 != other.row)
+  }
+}
+
+// Says that there's such a peg, and that nothing hangs on it.
+spec fn is_bare(yard: Yard, line: Int, column: Int) -> Bool {
+  0 <= line < lines
+    and 0 <= column < grid.columns
+    and every piece in yard.washing { not hangs_on(piece, line, column) }
+}
+
 // Returns the yard as it would be after this move.
 pub fn Yard.after(self, move: Move) -> Yard {
+  claim succeeds == is_legal(self, move)
   claim if succeeds { is_moved(self, move, result) }
 
   match move.mover {
@@ -168,11 +203,36 @@ fn Yard.slid(self, index: Size, direction: Direction) -> Piece {
   slid
 }
 
+spec fn offers(options: [(Move, Yard)], move: Move) -> Bool {
+  any option in options { option.0 == move }
+}
+
 // Returns each legal move, with the yard that it leads to.
 pub fn Yard.options(self) -> List<(Move, Yard)> {
+  claim every option in result {
+    is_legal(self, option.0) and is_moved(self, option.0, option.1)
+  }
+
+  claim every move: Move {
+    if is_legal(self, move) { offers(result, move) }
+  }
+
   var options = List<(Move, Yard)>()
-  for mover in @movers() {
-    for direction in Direction.all {
+  movers = @movers()
+  for done, mover in movers {
+    invariant every move: Move {
+      if is_legal(self, move) and movers[..done].has(move.mover) { offers(options, move) }
+    }
+
+    for tried, direction in Direction.all {
+      invariant every move: Move {
+        if is_legal(self, move)
+            and (movers[..done].has(move.mover)
+              or (move.mover == mover and Int(move.direction) < tried)) {
+          offers(options, move)
+        }
+      }
+
       move = Move { mover, direction }
       after = @after(move) catch _ { continue }
       options.push((move, after))
