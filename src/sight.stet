@@ -1,6 +1,7 @@
 // Sightlines, and what the searchers see along them.
-import ./grid { Grid, Square }
-import ./yard { Cloth, Yard }
+import ./geometry { is_hung, is_stopped, seen_from, touches }
+import ./grid { Column, Grid, Square }
+import ./yard { Cloth, Line, Piece, Yard }
 
 // How many squares away a searcher can see, counting a diagonal as one.
 pub const range = 3
@@ -32,6 +33,27 @@ type Pegs = [[Visibility; grid.columns]; yard.lines]
 
 // Returns the better of the two searchers' views of each square.
 pub fn sight_in(scene: Yard) -> Sight {
+  claim every square: Square { result.at(square) == geometry.visibility(scene, square) }
+
+  pegs = pegs_in(scene)
+  var sight = Grid.filled(Visibility.hidden)
+  add_view(edit sight, pegs, scene.mum, proof_only(scene))
+  add_view(edit sight, pegs, scene.dad, proof_only(scene))
+  sight
+}
+
+spec fn are_pegs_of(pegs: Pegs, washing: [Piece]) -> Bool {
+  every line in 0..yard.lines {
+    every column in 0..grid.columns {
+      (pegs[line][column] is :hidden) == is_hung(washing, line, column, by_sheets: true)
+        and (pegs[line][column] is not :plain) == is_hung(washing, line, column, by_sheets: false)
+    }
+  }
+}
+
+fn pegs_in(scene: Yard) -> Pegs {
+  claim are_pegs_of(result, scene.washing)
+
   var pegs: Pegs = [[:plain; grid.columns]; yard.lines]
   for piece in scene.washing {
     for column in piece.start..piece.end() {
@@ -39,34 +61,86 @@ pub fn sight_in(scene: Yard) -> Sight {
     }
   }
 
-  var sight = Grid.filled(Visibility.hidden)
-  for from in [scene.mum, scene.dad] {
-    for row in max(from.row - range, 0)..min(from.row + range + 1, grid.rows) {
-      for column in max(from.column - range, 0)..min(from.column + range + 1, grid.columns) {
-        to = Square { column, row }
-        sight.at(to) = clearer(sight.at(to), along_sightline(pegs, from, to))
-      }
-    }
+  pegs
+}
+
+// Adds what a searcher sees from this square.
+fn add_view(edit sight: Sight, pegs: Pegs, from: Square, scene: ProofOnly<Yard>) {
+  proved require are_pegs_of(pegs, scene.washing)
+  claim every square: Square {
+    sight.at(square) == clearer((old sight).at(square), seen_from(scene, from, square))
   }
 
-  sight
+  for row in max(from.row - range, 0)..min(from.row + range + 1, grid.rows) {
+    invariant every square: Square {
+      sight.at(square)
+        == if square.row < row {
+          clearer((old sight).at(square), seen_from(scene, from, square))
+        } else {
+          (old sight).at(square)
+        }
+    }
+
+    for column in max(from.column - range, 0)..min(from.column + range + 1, grid.columns) {
+      invariant every square: Square {
+        sight.at(square)
+          == if square.row < row or (square.row == row and square.column < column) {
+            clearer((old sight).at(square), seen_from(scene, from, square))
+          } else {
+            (old sight).at(square)
+          }
+      }
+
+      to = Square { column, row }
+      sight.at(to) = clearer(sight.at(to), along_sightline(pegs, from, to, scene))
+    }
+  }
 }
 
 // Follows the straight line between the middles of two squares. Where that passes exactly between
 // two pegs, it takes the clearer one.
-fn along_sightline(pegs: Pegs, from: Square, to: Square) -> Visibility {
-  (top, bottom) = if from.row <= to.row { (from, to) } else { (to, from) }
-  crossings = bottom.row - top.row
+fn along_sightline(pegs: Pegs, from: Square, to: Square, scene: ProofOnly<Yard>) -> Visibility {
+  proved require are_pegs_of(pegs, scene.washing)
+  proved require (from.column - to.column).abs() <= 3 and (from.row - to.row).abs() <= 3
+  claim result == seen_from(scene, from, to)
+
   var visibility = Visibility.plain
-  for crossing in 0..crossings {
-    // The sightline meets this line `offset / scale` pegs from its left post.
-    scale = 2 * crossings
-    offset = (2 * top.column + 1) * crossings + (bottom.column - top.column) * (2 * crossing + 1)
-    line = pegs[top.row + crossing]
-    visibility = dimmer(visibility, clearer(line[(offset - 1) / scale], line[offset / scale]))
+  top = min(from.row, to.row)
+  for line in top..max(from.row, to.row) {
+    invariant (visibility is :hidden)
+      == any above in top..line { is_stopped(scene, from, to, above, by_sheets: true) }
+    invariant (visibility is not :plain)
+      == any above in top..line { is_stopped(scene, from, to, above, by_sheets: false) }
+
+    (left, right) = pegs_met(from, to, line)
+    prove touches(from, to, line, left) and touches(from, to, line, right)
+    through = clearer(pegs[line][left], pegs[line][right])
+    prove (through is :hidden) == is_stopped(scene, from, to, line, by_sheets: true)
+    prove (through is not :plain) == is_stopped(scene, from, to, line, by_sheets: false)
+    visibility = dimmer(visibility, through)
   }
 
   visibility
+}
+
+// Returns the two pegs that a sightline passes exactly between, or else the one that it meets,
+// twice.
+fn pegs_met(from: Square, to: Square, line: Line) -> (Column, Column) {
+  proved require min(from.row, to.row) <= line < max(from.row, to.row)
+  claim every column in 0..grid.columns {
+    touches(from, to, line, column) == (column == result.0 or column == result.1)
+  } by {
+    cases from.row
+    cases to.row
+    cases line
+  }
+
+  // The sightline meets this line `offset / scale` pegs from its left post.
+  (top, bottom) = if from.row <= to.row { (from, to) } else { (to, from) }
+  (crossings, crossing) = (bottom.row - top.row, line - top.row)
+  scale = 2 * crossings
+  offset = (2 * top.column + 1) * crossings + (bottom.column - top.column) * (2 * crossing + 1)
+  ((offset - 1) / scale, offset / scale)
 }
 
 // Marks the squares that the seeker's next move could bring into plain sight, or keep there.

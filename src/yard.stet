@@ -27,7 +27,7 @@ fn Piece.covers(self, line: Int, column: Int) -> Bool {
 }
 
 // The claims use this, so that they don't share a slip in `covers` or `overlaps`.
-spec fn hangs_on(piece: Piece, line: Int, column: Int) -> Bool {
+pub spec fn hangs_on(piece: Piece, line: Int, column: Int) -> Bool {
   piece.line == line and piece.start <= column and column < piece.end()
 }
 
