@@ -6,6 +6,7 @@ import ./yard { Piece, Yard, hangs_on }
 
 // What the two searchers see of a square, between them.
 pub spec fn visibility(scene: Yard, square: Square) -> Visibility {
+  opaque
   (by_mum, by_dad) = (seen_from(scene, scene.mum, square), seen_from(scene, scene.dad, square))
   if by_mum is :plain or by_dad is :hidden { by_mum } else { by_dad }
 }

@@ -2,6 +2,7 @@
 // computer knows.
 import random { Rng }
 import ./board { Picture }
+import ./geometry
 import ./grid { Direction, Square }
 import ./hider
 import ./round { Round }
@@ -28,6 +29,8 @@ pub fn Choosing.confirm(self) -> Hiding? {
 }
 
 pub fn Choosing.picture(self) -> Picture {
+  claim every square: Square { result.risky.has(square) == is_marked(@scene, square) }
+
   Picture {
     yard: @scene,
     child: @spot,
@@ -77,6 +80,8 @@ pub fn Hiding.play_computer(edit self, edit rng: Rng) {
 
 pub fn Hiding.picture(self) -> Picture {
   claim result.shaded == @round.known.shading()
+  claim result.yard == @round.known.latest().yard and result.dog == @round.placing().dog
+  claim every square: Square { result.risky.has(square) == is_marked(result.yard, square) }
 
   look = @round.known.latest()
   var picture = Picture {
@@ -99,8 +104,14 @@ pub fn Hiding.prompt(self) -> Text {
   "{question} {verdict(@round.known.latest().yard, @target())}"
 }
 
-// Returns the squares that aren't in plain sight yet, but could be after one move.
+// Says that a square isn't in plain sight yet, but could be after one move.
+spec fn is_marked(scene: Yard, square: Square) -> Bool {
+  sight.can_be_uncovered(scene, square) and geometry.visibility(scene, square) is not :plain
+}
+
 fn risky_squares(scene: Yard) -> Set<Square> {
+  claim every square: Square { result.has(square) == is_marked(scene, square) }
+
   view = sight.sight_in(scene)
   risky = sight.at_risk(scene)
   Set.of(grid.squares().filter(square => risky.at(square) and view.at(square) is not :plain))

@@ -1,7 +1,7 @@
 // Sightlines, and what the searchers see along them.
 import ./geometry { is_hung, is_stopped, seen_from, touches }
 import ./grid { Column, Grid, Square }
-import ./yard { Cloth, Line, Piece, Yard }
+import ./yard { Cloth, Line, Move, Piece, Yard }
 
 // How many squares away a searcher can see, counting a diagonal as one.
 pub const range = 3
@@ -143,14 +143,47 @@ fn pegs_met(from: Square, to: Square, line: Line) -> (Column, Column) {
   ((offset - 1) / scale, offset / scale)
 }
 
+// Says that after some legal move, this square is in plain sight.
+pub spec fn can_be_uncovered(scene: Yard, square: Square) -> Bool {
+  any move: Move {
+    any after: Yard {
+      yard.is_legal(scene, move)
+        and yard.is_moved(scene, move, after)
+        and geometry.visibility(after, square) is :plain
+    }
+  }
+}
+
 // Marks the squares that the seeker's next move could bring into plain sight, or keep there.
 pub fn at_risk(scene: Yard) -> Grid<Bool> {
+  claim every square: Square { result.at(square) == can_be_uncovered(scene, square) }
+
   squares = grid.squares()
+  options = scene.options()
   var risky = Grid.filled(false)
-  for (_, after) in scene.options() {
+  for done, (_, after) in options {
+    invariant every square: Square {
+      risky.at(square)
+        == any option in options[..done] { geometry.visibility(option.1, square) is :plain }
+    }
+
     sight = sight_in(after)
-    for square in squares {
+    spec before = risky
+    for marked, square in squares {
+      invariant every other: Square {
+        risky.at(other)
+          == (before.at(other) or (squares[..marked].has(other) and sight.at(other) is :plain))
+      }
+
       if sight.at(square) is :plain { risky.at(square) = true }
+    }
+  }
+
+  prove every move: Move {
+    every after: Yard {
+      if yard.is_legal(scene, move) and yard.is_moved(scene, move, after) {
+        options.has((move, after))
+      }
     }
   }
 
