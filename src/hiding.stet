@@ -72,10 +72,31 @@ pub fn Hiding.confirm(edit self, edit rng: Rng) {
 
 // Makes the seeker's move, if it's due.
 pub fn Hiding.play_computer(edit self, edit rng: Rng) {
+  claim if (old self).round.phase() is :seeker_to_move {
+    @round.known.latest().event is :seeker_moved(move)
+      and round.records(old @round, :seeker_moved(move), @round)
+  } else {
+    identical(self, old self)
+  }
+
   if @round.phase() is not :seeker_to_move { return }
   @round.seek(seeker.choose_move(@round.known, edit rng)) catch _ {
     panic("the computer moves legally")
   }
+}
+
+// The computer doesn't peek. Given the same luck, it makes the same move in any two rounds that
+// have looked alike, wherever the child and the dog are, and wherever the player is aiming.
+pub fn computer_does_not_peek(take a: Hiding, take b: Hiding, luck: Rng) -> ProofOnly<Bool> {
+  proved require identical(a.round.known, b.round.known)
+  claim result
+
+  var luck_a = luck, luck_b = luck
+  a.play_computer(edit luck_a)
+  b.play_computer(edit luck_b)
+  proof_only(
+    a.round.known.latest().event == b.round.known.latest().event and identical(luck_a, luck_b)
+  )
 }
 
 pub fn Hiding.picture(self) -> Picture {

@@ -1,4 +1,5 @@
 import ./sketches { at, sketched }
+import ./knowledge
 
 fn choosing(spot: Square) -> Choosing {
   Choosing { scene: sketched(["SSS.SSS.tt"], at(4, 0), at(0, 0)), spot, dog: at(9, 5) }
@@ -60,4 +61,21 @@ test "a child who stays off the marked squares isn't found by the next move" {
     expect was_marked or game.round.phase() is not :found
     game.confirm(edit rng)
   }
+}
+
+test "the computer makes one and the same move, wherever the child is out of sight" {
+  first = choosing(at(9, 4))
+  view = sight.sight_in(first.scene)
+  hidden = grid.squares().filter(square => view.at(square) is :hidden)
+
+  // A computer that peeked could find the child on some of these.
+  expect hidden.count(square => first.picture().risky.has(square)) > 5
+  var events = List<knowledge.Event>()
+  for spot in hidden {
+    var game = choosing(spot).confirm() else panic("the spot is hidden"), rng = random.new(1)
+    game.play_computer(edit rng)
+    events.push_unique(game.round.known.latest().event)
+  }
+
+  expect events is [:seeker_moved(_)]
 }

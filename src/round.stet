@@ -142,6 +142,41 @@ pub proof fn the_child_is_always_shaded(round: Round) {
   knowledge.no_possible_square_is_left_out(round.known, round.route)
 }
 
+// These three say that the seeker's knowledge holds nothing but what was seen, even in the order of
+// its placings. Two rounds that start out looking alike, and go on looking alike, have the same.
+pub proof fn an_unseen_start_leaves_no_trace(scene: Yard, a: Placing, b: Placing) {
+  claim if Round.new(scene, a) returns one and Round.new(scene, b) returns other {
+    differ_only_if_seen(one, other)
+  }
+}
+
+pub fn a_move_leaves_no_trace(take a: Round, take b: Round, move: Move) -> ProofOnly<Bool> {
+  proved require identical(a.known, b.known)
+  claim if succeeds { result }
+
+  a.seek(move)
+  b.seek(move)
+  proof_only(differ_only_if_seen(a, b))
+}
+
+pub fn an_unseen_step_leaves_no_trace(
+  take a: Round,
+  take b: Round,
+  to_a: Placing,
+  to_b: Placing,
+) -> ProofOnly<Bool> {
+  proved require identical(a.known, b.known)
+  claim if succeeds { result }
+
+  a.step(to_a)
+  b.step(to_b)
+  proof_only(differ_only_if_seen(a, b))
+}
+
+spec fn differ_only_if_seen(a: Round, b: Round) -> Bool {
+  if a.known.latest().seen == b.known.latest().seen { identical(a.known, b.known) }
+}
+
 proof fn every_other_look_is_a_move(looks: [Look]) {
   require every at in 0..looks.size { (looks[at].event is :seeker_moved(_)) == (at % 2 == 1) }
 

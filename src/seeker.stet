@@ -24,6 +24,8 @@ type Hunches = Grid<F64>
 const squares = grid.squares()
 
 pub fn choose_move(known: Knowledge, edit rng: Rng) -> Move {
+  claim yard.is_legal(known.latest().yard, result)
+
   hunches = hunches_from(known)
   var rated = List<(Move, F64)>()
   for (move, after) in known.latest().yard.options() {
