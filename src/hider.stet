@@ -11,11 +11,15 @@ const way_out_worth = 7
 const max_whim = 16
 
 pub fn choose_start(scene: Yard, edit rng: Rng) -> Square {
+  claim sight.sight_in(scene).at(result) is not :plain
+
   safest(scene, grid.squares(), edit rng) else panic("the searchers can't see the whole yard")
 }
 
 // Requires that the child hasn't been found, so that it can at least keep still.
 pub fn choose_step(scene: Yard, from: Square, edit rng: Rng) -> Square {
+  claim grid.is_step(from, result) and sight.sight_in(scene).at(result) is not :plain
+
   safest(scene, from.steps(), edit rng) else panic("the child is out of sight where it stands")
 }
 
@@ -41,6 +45,8 @@ pub fn place_dog(edit rng: Rng) -> Square {
 
 // The dog pays no attention to anyone.
 pub fn wander(dog: Square, edit rng: Rng) -> Square {
+  claim grid.is_step(dog, result)
+
   steps = dog.steps()
   steps[rng.below(steps.size)]
 }

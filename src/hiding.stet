@@ -44,6 +44,7 @@ pub fn Choosing.prompt(self) -> Text { "Hide here? {verdict(@scene, @spot)}" }
 
 // With no aim, the child keeps still.
 pub type Hiding { pub readonly round: Round, aim: Direction? = none }
+  claim if @aim is some(direction) { @round.placing().child.toward(direction) is not none }
 
 // Aiming back the other way returns to the child's own square.
 pub fn Hiding.aim_at(edit self, direction: Direction) {
@@ -65,6 +66,18 @@ fn Hiding.target(self) -> Square {
 
 // Takes the step, unless it's out of turn or into plain sight, which the prompt already says.
 pub fn Hiding.confirm(edit self, edit rng: Rng) {
+  spec was = old @round
+  claim if was.phase() is :hider_to_step
+      and was.known.latest().sight.at((old self).target()) is not :plain {
+    round.records(was, :hider_stepped, @round)
+      and @round.placing().child == (old self).target()
+      and any hider.wander(from, _) returned to {
+        from == was.placing().dog and to == @round.placing().dog
+      }
+  } else {
+    identical(self, old self)
+  }
+
   to = Placing { child: @target(), dog: hider.wander(@round.placing().dog, edit rng) }
   @round.step(to) catch _ { return }
   @aim = none

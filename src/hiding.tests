@@ -79,3 +79,26 @@ test "the computer makes one and the same move, wherever the child is out of sig
 
   expect events is [:seeker_moved(_)]
 }
+
+test "the dog wanders whether the child steps or keeps still" {
+  var start = due_to_step(at(5, 4)), rng = random.new(1), reached = Set<Square>()
+  if each(true, false) { start.aim_at(:left) }
+  for _ in 0..30 {
+    var game = copy start
+    game.confirm(edit rng)
+    reached.add(game.round.placing().dog)
+  }
+
+  expect reached == Set.of([at(9, 5), at(8, 5), at(9, 4)])
+}
+
+test "each round has a new wash, and the dog starts anywhere" {
+  var rng = random.new(1)
+  starts = List.filled_by(600, _ => Choosing.new(edit rng))
+  expect Set.of(starts.map(start => start.dog)).size == 60
+  expect starts[0].scene != starts[1].scene
+  for start in starts[..5] {
+    expect start.confirm()?.round.route == [Placing { child: start.spot, dog: start.dog }]
+    expect start.confirm()?.round.known.latest().yard == start.scene
+  }
+}

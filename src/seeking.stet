@@ -52,6 +52,21 @@ pub fn Seeking.confirm(edit self, edit rng: Rng) {
 
 // Takes the child's step, if it's due.
 pub fn Seeking.play_computer(edit self, edit rng: Rng) {
+  spec was = old @round
+  claim if was.phase() is :hider_to_step {
+    round.records(was, :hider_stepped, @round)
+      and any hider.choose_step(scene, from, _) returned to {
+        scene == was.known.latest().yard
+          and from == was.placing().child
+          and to == @round.placing().child
+      }
+      and any hider.wander(from, _) returned to {
+        from == was.placing().dog and to == @round.placing().dog
+      }
+  } else {
+    identical(self, old self)
+  }
+
   if @round.phase() is not :hider_to_step { return }
   from = @round.placing()
   child = hider.choose_step(@round.known.latest().yard, from.child, edit rng)

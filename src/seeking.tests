@@ -52,3 +52,33 @@ test "the selection goes round in both directions" {
   game.select_next(1)
   expect game.selected == :searcher(:mum)
 }
+
+test "the child backs out of danger and the dog wanders, whether or not the player waits" {
+  var rng = random.new(1), dogs = Set<Square>()
+  waits = each(true, false)
+  for _ in 0..30 {
+    scene = sketched(["SSS.SSS.tt", "SSSSSSSSS."], at(4, 0), at(0, 0))
+    var game = Seeking.of(Round.new(scene, Placing { child: at(4, 1), dog: at(9, 5) }))
+    game.select(:piece(2))
+    game.aim_at(:left)
+    game.confirm(edit rng)
+    game.aim_at(:right)
+    if waits { game.play_computer(edit rng) } else { game.confirm(edit rng) }
+    expect game.round.route[2].child == at(4, 2)
+    dogs.add(game.round.route[2].dog)
+  }
+
+  expect dogs == Set.of([at(9, 5), at(8, 5), at(9, 4)])
+}
+
+test "the child starts somewhere safe but not always the same, and the dog starts anywhere" {
+  var rng = random.new(1), children = Set<Square>(), dogs = Set<Square>()
+  for _ in 0..400 {
+    started = Seeking.new(edit rng).round
+    expect not sight.at_risk(started.known.latest().yard).at(started.placing().child)
+    children.add(started.placing().child)
+    dogs.add(started.placing().dog)
+  }
+
+  expect children.size >= 10 and dogs.size == 60
+}
