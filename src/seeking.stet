@@ -2,7 +2,8 @@
 // sightlines, and then confirm.
 import random { Rng }
 import ./board { Picture }
-import ./grid { Direction }
+import ./geometry { visibility }
+import ./grid { Direction, Square }
 import ./hider
 import ./knowledge { Knowledge }
 import ./round { Round }
@@ -12,7 +13,7 @@ import ./yard { Blocked, Move, Mover, Yard }
 pub type Seeking {
   pub readonly round: Round,
   pub readonly selected: Mover = :searcher(:mum),
-  aim: Direction? = none,
+  pub readonly aim: Direction? = none,
 }
 
 pub fn Seeking.new(edit rng: Rng) -> Seeking {
@@ -80,6 +81,23 @@ pub fn Seeking.picture(self) -> Picture {
 
   // The child is never drawn until it's been found.
   claim (result.child is not none) == (@round.phase() is :found)
+
+  // All that the searchers see is drawn where it really is, and nothing else is.
+  spec scene = @round.known.latest().yard
+  spec real = @round.placing()
+  claim result.child == if visibility(scene, real.child) is :plain { real.child } else { none }
+  claim result.dog == if visibility(scene, real.dog) is :plain { real.dog } else { none }
+  claim every square: Square {
+    result.feet.has(square)
+      == (visibility(scene, square) is :feet and (square == real.child or square == real.dog))
+  }
+
+  // The yard is the real one, unless a legal move is being previewed.
+  claim if @aim is some(direction) and yard.is_legal(scene, Move { mover: @selected, direction }) {
+    yard.is_moved(scene, Move { mover: @selected, direction }, result.yard)
+  } else {
+    result.yard == scene
+  }
 
   seekers_picture(@round.known, @selected, @aim)
 }

@@ -1,4 +1,3 @@
-import ./grid { Square }
 import ./sketches { at, sketched }
 
 fn seeking_for(child: Square) -> Seeking {

@@ -143,6 +143,13 @@ fn seeking_page(game: Seeking) -> Page {
   }
 }
 
+// The seeker's page depends only on what's been seen, and on what the player has picked and aimed.
+pub proof fn the_seekers_page_gives_nothing_away(a: Seeking, b: Seeking) {
+  require identical(a.round.known, b.round.known), a.selected == b.selected, a.aim == b.aim
+
+  claim if seeking_page(a) returns one and seeking_page(b) returns other { identical(one, other) }
+}
+
 fn handle_seeking(edit game: Seeking, edit rng: Rng) {
   for mover in game.movers() {
     if is_letter_pressed(board.label(mover).lower_ascii()) { game.select(mover) }

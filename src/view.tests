@@ -1,7 +1,8 @@
+import ./grid { Square }
 import ./round { Round }
 import ./sight { Placing }
-import ./sketches { at }
-import ./yard
+import ./sketches { at, sketched }
+import ./yard { Move }
 
 const left = "\x1b[D"
 const right = "\x1b[C"
@@ -142,6 +143,63 @@ test "the seeker's whole screen is the same wherever the unseen child and dog ar
   })
 
   expect histories[0] == histories[1]
+}
+
+// Returns a round as it stands at each look, while Mum walks to and fro, and the child and the dog
+// take these routes. The searchers see the top row plainly, and only feet in the second.
+fn looks_along(child: [Square], dog: [Square]) -> List<Round> {
+  scene = sketched(["tttttttttt", "SSSSSSSSS."], at(2, 0), at(6, 0))
+  var game = Round.new(scene, Placing { child: child[0], dog: dog[0] })
+  var stages: List<Round> = [game]
+  for turn in 1..child.size {
+    game.seek(Move {
+      mover: :searcher(:mum),
+      direction: if turn % 2 == 0 { :right } else { :left },
+    })
+
+    stages.push(game)
+    game.step(Placing { child: child[turn], dog: dog[turn] })
+    stages.push(game)
+  }
+
+  stages
+}
+
+// Returns the frames that a seeker sees as they pick, aim and wait for the step.
+fn frames_at(game: Round) -> List<List<List<Run>>> {
+  var player = Player.new(1), frames = List<List<List<Run>>>()
+  player.state.stage = :seeking(Seeking.of(game))
+  for keys in ["", left, "\x1b[B", "a", right, "h{left}", "h{right}", "s", "?", "?"] {
+    player.session.send_keys(keys)
+    frames.push(player.frame().runs())
+  }
+
+  // The pause before the step is as long as ever.
+  _ = player.wait(computer_pause - 1ms)
+  frames.push(player.frame().runs())
+  if game.phase() is :hider_to_step { expect player.wait(1ms).contains("secret step") }
+  frames
+}
+
+test "the seeker's whole screen is the same whoever the feet belong to" {
+  first = [at(4, 2), at(4, 1), at(5, 1), at(5, 2)]
+  (second, feet) = each(
+    ([at(7, 3), at(7, 2), at(7, 1), at(7, 1)], [0, 0, 1, 1, 2, 2, 1]),
+    ([at(5, 3), at(5, 2), at(5, 1), at(6, 1)], [0, 0, 1, 1, 1, 1, 1]),
+  )
+
+  (real, swapped) = (looks_along(first, second), looks_along(second, first))
+  for look, game in real {
+    expect game.known.latest().seen.feet.size == feet[look]
+    expect frames_at(game) == frames_at(swapped[look])
+  }
+}
+
+test "the seeker's whole screen is the same whether the unseen child steps or keeps still" {
+  dog = [at(0, 2), at(0, 1), at(0, 0), at(1, 0)]
+  steps = looks_along([at(4, 2), at(4, 3), at(5, 3), at(5, 2)], dog)
+  keeps_still = looks_along([at(9, 5); 4], dog)
+  for look, game in steps { expect frames_at(game) == frames_at(keeps_still[look]) }
 }
 
 // An arrow mostly comes with its Enter, so that rounds get played to their end.
