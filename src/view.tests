@@ -1,5 +1,7 @@
 import ./grid { Square }
 import ./round { Round }
+import ./screens { Reasoner, Screen }
+import ./seeker
 import ./sight { Placing }
 import ./sketches { at, sketched }
 import ./yard { Move }
@@ -200,6 +202,46 @@ test "the seeker's whole screen is the same whether the unseen child steps or ke
   steps = looks_along([at(4, 2), at(4, 3), at(5, 3), at(5, 2)], dog)
   keeps_still = looks_along([at(9, 5); 4], dog)
   for look, game in steps { expect frames_at(game) == frames_at(keeps_still[look]) }
+}
+
+table arrow_keys(direction: Direction) -> Str {
+  :up    => "\x1b[A"
+  :down  => "\x1b[B"
+  :left  => left
+  :right => right
+}
+
+test "through whole rounds, the shading is just what a seeker could work out from the screen" {
+  set_time_limit(120s)
+  var feet_seen = Set<Int>(), dogs_seen = 0
+  var players = List.filled_by(9, seed => Player.seeking(u64(seed)))
+
+  // Two lots of feet are rare, so one round starts with them.
+  players[8].state.stage = :seeking(Seeking.of(looks_along([at(4, 1)], [at(8, 1)])[0]))
+  for seed, edit player in players {
+    var rng = random.new(seed), reasoner = Reasoner.new()
+    for _ in 0..2 * round.turns {
+      screen = Screen.new(player.screen())
+      :seeking(game) = player.state.stage else break
+      reasoner.study(screen)
+      expect screen.squares_with("░") == reasoner.possible_squares()
+      expect screen.squares_with("░").has(game.round.placing().child)
+      feet_seen.add(screen.squares_with(board.feet_glyph).size)
+      dogs_seen += screen.squares_with("dog").size
+
+      if game.round.phase() is :hider_to_step {
+        _ = player.wait(computer_pause)
+        reasoner.allow_a_step()
+      } else {
+        move = seeker.choose_move(game.round.known, edit rng)
+        _ = player.press("{board.label(move.mover)}{arrow_keys(move.direction)}\r")
+      }
+    }
+
+    expect player.state.stage is :replay(_, _)
+  }
+
+  expect feet_seen == Set.of([0, 1, 2]) and dogs_seen > 0
 }
 
 // An arrow mostly comes with its Enter, so that rounds get played to their end.
