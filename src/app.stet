@@ -35,6 +35,14 @@ pub fn App.start(edit self, side: Side) {
 
 // Moves on to the replay if the round has just ended.
 pub fn App.replay_if_over(edit self) {
+  claim match old @stage {
+    :seeking(game) if game.round.is_over() =>
+      @stage is :replay(shown, :seeker) and identical(shown.round, game.round)
+    :hiding(game) if game.round.is_over() =>
+      @stage is :replay(shown, :hider) and identical(shown.round, game.round)
+    else => identical(self, old self)
+  }
+
   match @stage {
     :seeking(game) if game.round.is_over() => @stage = :replay(Replay.new(game.round), :seeker)
     :hiding(game) if game.round.is_over() => @stage = :replay(Replay.new(game.round), :hider)

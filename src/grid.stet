@@ -51,6 +51,20 @@ pub fn Square.toward(self, direction: Direction) -> Square? {
   Square { column, row }
 }
 
+// Returns which way `other` is, or none if it isn't the next square.
+pub fn Square.direction_to(self, other: Square) -> Direction? {
+  claim match result {
+    some(direction) => @toward(direction) == other
+    none => self == other or not is_step(self, other)
+  }
+
+  for direction in Direction.all {
+    if @toward(direction) == other { return direction }
+  }
+
+  none
+}
+
 // The child and the dog keep still, or go one square up, down, left or right.
 pub spec fn is_step(from: Square, to: Square) -> Bool {
   (from.row == to.row and -1 <= from.column - to.column <= 1)

@@ -137,6 +137,30 @@ pub proof fn every_shaded_square_is_possible(known: Knowledge, square: Square) {
   }
 }
 
+// Says that some route which explains these looks leaves the child on this square.
+pub spec fn is_possible(square: Square, looks: [Look]) -> Bool {
+  any route: [Placing] {
+    route.size > 0 and explains(route, looks) and route[route.size - 1].child == square
+  }
+}
+
+// The placings have the child on just the possible squares.
+pub proof fn placings_are_exact(known: Knowledge) {
+  claim every square: Square {
+    is_possible(square, known.looks) == any placing in known.placings { placing.child == square }
+  }
+
+  prove every placing in known.placings { has_route(placing, known.looks) } by {
+    fit_has_route(placing, known.looks)
+  }
+
+  prove every route: [Placing] {
+    if explains(route, known.looks) { known.placings.has(route[route.size - 1]) }
+  } by {
+    route_fits(route, known.looks)
+  }
+}
+
 spec fn has_route(now: Placing, looks: [Look]) -> Bool {
   any route: [Placing] {
     route.size > 0 and explains(route, looks) and route[route.size - 1] == now

@@ -1,8 +1,9 @@
 // The end of a round: how it turned out, and then the hidden route, one look at a time.
 import ./board { Picture }
 import ./grid { Direction, Square }
-import ./knowledge { Knowledge, Look }
+import ./knowledge { Knowledge, Look, is_possible }
 import ./round { Round }
+import ./sight { Placing }
 
 // A replay opens on the round's last moment, and then plays from the start by itself.
 pub type Motion = opening | playing | paused
@@ -16,12 +17,29 @@ pub type Replay {
   pub readonly motion: Motion = :opening,
 }
   claim @at < @round.route.size
+  claim @shadings.size == @round.route.size and are_shadings_of(@shadings, @round.known.looks)
+
+spec fn are_shadings_of(shadings: [Set<Square>], looks: [Look]) -> Bool {
+  shadings.size <= looks.size and every at in 0..shadings.size {
+    every square: Square {
+      shadings[at].has(square) == is_possible(square, looks[..at + 1])
+    }
+  }
+}
 
 pub fn Replay.new(ended: Round) -> Replay {
+  claim identical(result.round, ended)
+
   var known = Knowledge.new(ended.known.looks[0])
   var shadings: List<Set<Square>> = [known.shading()]
-  for look in ended.known.looks[1..] {
+  proof knowledge.placings_are_exact(known)
+  for done, look in ended.known.looks[1..] {
+    invariant known.looks == ended.known.looks[..done + 1] and shadings.size == done + 1
+    invariant are_shadings_of(shadings, ended.known.looks)
+
     known.learn(look)
+    prove known.looks == ended.known.looks[..done + 2]
+    proof knowledge.placings_are_exact(known)
     shadings.push(known.shading())
   }
 
@@ -57,18 +75,48 @@ pub fn Replay.moves_made(self) -> Int { (@at + 1) / 2 }
 pub fn Replay.picture(self) -> Picture {
   claim result.child == @round.route[@at].child and result.dog == @round.route[@at].dog
   claim result.yard == @round.known.looks[@at].yard
+  claim every square: Square {
+    result.shaded.has(square) == is_possible(square, @round.known.looks[..@at + 1])
+  }
+
+  claim is_trail_of(result.trail, @round.route[..@at + 1])
 
   look = @round.known.looks[@at]
   placing = @round.route[@at]
   var picture = Picture { yard: look.yard, child: placing.child, dog: placing.dog }
   picture.shaded = @shadings[@at]
   if look.event is :seeker_moved(move) { picture.selected = move.mover }
-  for step in 0..@at {
-    (from, to) = (@round.route[step].child, @round.route[step + 1].child)
-    for direction in Direction.all {
-      if from.toward(direction) == to { picture.trail[from] = direction }
+  picture.trail = trail_of(@round.route[..@at + 1])
+  picture
+}
+
+// Says that each arrow is a step that the child took, and that each square it left has an arrow.
+spec fn is_trail_of(trail: Map<Square, Direction>, route: [Placing]) -> Bool {
+  has_only_real_steps(trail, route) and every step in 1..route.size {
+    route[step - 1].child == route[step].child or trail.has(route[step - 1].child)
+  }
+}
+
+spec fn has_only_real_steps(trail: Map<Square, Direction>, route: [Placing]) -> Bool {
+  every from, direction in trail {
+    any step in 1..route.size {
+      route[step - 1].child == from and from.toward(direction) == route[step].child
     }
   }
+}
 
-  picture
+fn trail_of(route: [Placing]) -> Map<Square, Direction> {
+  proved require every step in 1..route.size {
+    grid.is_step(route[step - 1].child, route[step].child)
+  }
+
+  claim is_trail_of(result, route)
+
+  var trail = Map<Square, Direction>()
+  for step in 1..route.size {
+    (from, to) = (route[step - 1].child, route[step].child)
+    if from.direction_to(to) is some(direction) { trail[from] = direction }
+  }
+
+  trail
 }

@@ -1,4 +1,3 @@
-import ./sight { Placing }
 import ./sketches { at, sketched }
 import ./yard { Move }
 
