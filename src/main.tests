@@ -36,3 +36,19 @@ test "it says so if there's no terminal" {
   Terminal.attached = false
   expect main() == 1 and Log.lines.any(line => line.contains("can't use the terminal"))
 }
+
+// Returns all that's drawn when a round is started with these arguments.
+fn first_yard(args: List<Text>) -> List<u8> {
+  Env.arguments = args
+  Stdout.out.clear()
+  Stdin.after(1s, "1")
+  Stdin.after(2s, "q")
+  expect main() == 0
+  Stdout.out
+}
+
+test "a seed repeats its yard, and without one each yard is new" {
+  run_as_written()
+  expect first_yard(["7"]) == first_yard(["7"]) and first_yard(["7"]) != first_yard(["8"])
+  expect first_yard([]) != first_yard([])
+}

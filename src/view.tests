@@ -244,6 +244,62 @@ test "through whole rounds, the shading is just what a seeker could work out fro
   expect feet_seen == Set.of([0, 1, 2]) and dogs_seen > 0
 }
 
+test "the hider's board shows where things really are, what's at risk and what the seeker knows" {
+  var player = Player.new(u64(each(0..3))), marks_seen = 0
+  _ = player.press("2\r")
+  for turn in 0..round.turns {
+    screen = Screen.new(player.wait(1s))
+    :hiding(game) = player.state.stage else break
+    Placing { child, dog } = game.round.placing()
+    expect screen.squares_with("You") == [child] and screen.squares_with("dog") == [dog]
+    expect Set.of(screen.squares_with("░")) == game.round.known.shading()
+
+    // A figure covers the mark on its square.
+    expect Set.of(screen.squares_with("!")) == game.picture().risky.difference(Set.of([child, dog]))
+    marks_seen += screen.squares_with("!").size
+    _ = player.press("{arrow_keys(Direction.all[turn % 4])}\r")
+  }
+
+  expect marks_seen > 0
+}
+
+// Returns a player whose round has just ended. The child went left twice, and then up to a sheet.
+fn at_the_end(side: Side, is_found: Bool) -> Player {
+  scene = sketched(["SSS.SSS.tt"], at(4, 0), at(0, 0))
+  var game = Round.new(scene, Placing { child: at(6, 2), dog: at(9, 5) })
+  for turn in 0..19 {
+    game.seek(Move { mover: :piece(2), direction: if turn % 2 == 0 { :left } else { :right } })
+    game.step(Placing { child: [at(5, 2), at(4, 2)].get(turn) else at(4, 1), dog: at(9, 5) })
+  }
+
+  game.seek(Move { mover: if is_found { :searcher(:dad) } else { :piece(2) }, direction: :right })
+  var player = Player.new(1)
+  player.state.stage = :replay(Replay.new(game), side)
+  player
+}
+
+test "each side is told truly who won" {
+  (side, is_found, verdict) = each(
+    (Side.seeker, true, "You win! You found the kid in 20 moves."),
+    (Side.seeker, false, "Supper time, and the kid is still hidden. You lose."),
+    (Side.hider, true, "Mum and Dad found you in 20 moves. You lose."),
+    (Side.hider, false, "Supper time, and they never found you. You win!"),
+  )
+
+  expect at_the_end(side, is_found).screen().contains(verdict)
+}
+
+test "the replay draws the route, and steps back and forth along it" {
+  var player = at_the_end(:seeker, is_found: false)
+  ending = Screen.new(player.screen())
+  expect ending.squares_with("Kid") == [at(4, 1)] and ending.squares_with("dog") == [at(9, 5)]
+  expect ending.squares_with("←") == [at(5, 2), at(6, 2)] and ending.squares_with("↑") == [at(4, 2)]
+
+  start = Screen.new(player.press(left.repeat(39)))
+  expect start.squares_with("Kid") == [at(6, 2)] and start.squares_with("←").is_empty()
+  expect Screen.new(player.press(right.repeat(2))).squares_with("Kid") == [at(5, 2)]
+}
+
 // An arrow mostly comes with its Enter, so that rounds get played to their end.
 table Input   | keys: Str {
   move_up     | "\x1b[A\r"

@@ -61,3 +61,9 @@ test "each line has a sheet and a towel, and always something to slide" (
     })
   }
 }
+
+test "the searchers start in the bottom row" (seed: u32) {
+  var rng = random.new(seed)
+  start = deal(edit rng)
+  expect start.mum.row == 5 and start.dad.row == 5
+}
