@@ -102,3 +102,16 @@ test "each round has a new wash, and the dog starts anywhere" {
     expect start.confirm()?.round.known.latest().yard == start.scene
   }
 }
+
+test "the prompt says truly what would show, and whether one move could find the child" {
+  // One move can shift one towel, but not two.
+  scene = sketched(["SSS.tt.SSS", "SSS.tt.SSS"], at(4, 0), at(0, 0))
+  (spot, warning) = each(
+    (at(5, 1), "Your feet will show, and one move could find you!"),
+    (at(5, 2), "Your feet will show, but no one move can find you."),
+    (at(0, 1), "You're out of sight, but one move could find you!"),
+    (at(0, 5), "You're out of sight, and no one move can find you."),
+  )
+
+  expect Choosing { scene, spot, dog: at(9, 5) }.prompt() == "Hide here? {warning}"
+}

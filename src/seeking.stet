@@ -43,6 +43,16 @@ pub fn Seeking.cancel(edit self) { @aim = none }
 
 // Makes the move that's aimed, if it's legal. A quick player needn't wait for the child's step.
 pub fn Seeking.confirm(edit self, edit rng: Rng) {
+  spec was = old @round
+  claim if old @aim is some(direction)
+      and yard.is_legal(was.known.latest().yard, Move { mover: old @selected, direction })
+      and not was.is_over() {
+    @round.moves_made() == was.moves_made() + 1
+      and @round.known.latest().event == :seeker_moved(Move { mover: old @selected, direction })
+  } else {
+    @round.moves_made() == was.moves_made()
+  }
+
   direction = @aim else return
   @play_computer(edit rng)
 

@@ -8,6 +8,7 @@ import ./yard { Move }
 
 const left = "\x1b[D"
 const right = "\x1b[C"
+const escape = "\x1b[27u"
 
 // The program on a screen with no terminal.
 type Player { state: App, session: ui.Session }
@@ -63,6 +64,17 @@ test "the seeker aims and confirms, and the child steps after a pause" {
   moved = player.press("\r")
   expect moved.contains("Dad went right") and moved.contains("19 moves")
   expect not moved.contains("secret step") and player.wait(1s).contains("secret step")
+}
+
+test "Esc takes an aim back, on either side" {
+  var seeking = Player.seeking(1), hiding = Player.new(1)
+  expect seeking.press(left).contains("Mum would go left")
+  expect seeking.press("{escape}\r").contains("Mum is picked")
+  expect seeking.screen().contains("20 moves")
+
+  _ = hiding.press("2\r")
+  _ = hiding.wait(1s)
+  expect hiding.press(left).contains("Step left?") and hiding.press(escape).contains("Keep still?")
 }
 
 test "washing is picked by its letter in either case, or by Tab" {
