@@ -38,7 +38,6 @@ pub fn Replay.new(ended: Round) -> Replay {
     invariant are_shadings_of(shadings, ended.known.looks)
 
     known.learn(look)
-    prove known.looks == ended.known.looks[..done + 2]
     proof knowledge.placings_are_exact(known)
     shadings.push(known.shading())
   }

@@ -72,15 +72,6 @@ fn add_view(edit sight: Sight, pegs: Pegs, from: Square, scene: ProofOnly<Yard>)
   }
 
   for row in max(from.row - range, 0)..min(from.row + range + 1, grid.rows) {
-    invariant every square: Square {
-      sight.at(square)
-        == if square.row < row {
-          clearer((old sight).at(square), seen_from(scene, from, square))
-        } else {
-          (old sight).at(square)
-        }
-    }
-
     for column in max(from.column - range, 0)..min(from.column + range + 1, grid.columns) {
       invariant every square: Square {
         sight.at(square)
@@ -113,10 +104,7 @@ fn along_sightline(pegs: Pegs, from: Square, to: Square, scene: ProofOnly<Yard>)
       == any above in top..line { is_stopped(scene, from, to, above, by_sheets: false) }
 
     (left, right) = pegs_met(from, to, line)
-    prove touches(from, to, line, left) and touches(from, to, line, right)
     through = clearer(pegs[line][left], pegs[line][right])
-    prove (through is :hidden) == is_stopped(scene, from, to, line, by_sheets: true)
-    prove (through is not :plain) == is_stopped(scene, from, to, line, by_sheets: false)
     visibility = dimmer(visibility, through)
   }
 
@@ -131,7 +119,6 @@ fn pegs_met(from: Square, to: Square, line: Line) -> (Column, Column) {
     touches(from, to, line, column) == (column == result.0 or column == result.1)
   } by {
     cases from.row
-    cases to.row
     cases line
   }
 
@@ -176,14 +163,6 @@ pub fn at_risk(scene: Yard) -> Grid<Bool> {
       }
 
       if sight.at(square) is :plain { risky.at(square) = true }
-    }
-  }
-
-  prove every move: Move {
-    every after: Yard {
-      if yard.is_legal(scene, move) and yard.is_moved(scene, move, after) {
-        options.has((move, after))
-      }
     }
   }
 

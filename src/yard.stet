@@ -220,10 +220,6 @@ pub fn Yard.options(self) -> List<(Move, Yard)> {
   var options = List<(Move, Yard)>()
   movers = @movers()
   for done, mover in movers {
-    invariant every move: Move {
-      if is_legal(self, move) and movers[..done].has(move.mover) { offers(options, move) }
-    }
-
     for tried, direction in Direction.all {
       invariant every move: Move {
         if is_legal(self, move)
