@@ -5,6 +5,7 @@ SPEC.md is a brief, so these were decided here.
 - **How is a round won?** The seeker wins by getting the child in plain sight. Feet aren't enough. The hider wins by lasting through the seeker's 20th move.
 - **Must the hider move?** Keeping still counts as the secret step, for the dog too.
 - **Does "everything seen so far" include the dog?** Yes. The seeker doesn't know where the dog is unless it's seen, and feet that the dog couldn't have reached must be the child's.
+- **Must the player see every look?** Not if they hurry. A seeker who confirms a move during the pause before the child's step is never shown the look after that step. The searchers still saw it, so the shading counts it.
 
 ## What must always hold
 1. The child is always on one real square, and gets there by legal steps. The replay shows that very route.

@@ -1,5 +1,5 @@
 // Reads the board off an 80 by 24 screen, as a player would, and works out from that alone where
-// the child could be. It shares no code with the drawing or the shading.
+// the child could be. It calls nothing in board.stet or knowledge.stet.
 import ./grid { Square }
 import ./sight { Placing }
 
