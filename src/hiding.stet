@@ -59,6 +59,9 @@ pub fn Hiding.aim_at(edit self, direction: Direction) {
 pub fn Hiding.cancel(edit self) { @aim = none }
 
 fn Hiding.target(self) -> Square {
+  claim result.column == @round.placing().child.column + (@aim?.columns else 0)
+  claim result.row == @round.placing().child.row + (@aim?.rows else 0)
+
   child = @round.placing().child
   direction = @aim else return child
   child.toward(direction) else panic("the child never aims at the fence")
