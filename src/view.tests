@@ -66,6 +66,16 @@ test "the seeker aims and confirms, and the child steps after a pause" {
   expect not moved.contains("secret step") and player.wait(1s).contains("secret step")
 }
 
+test "a seeker is shown the feet that a step brings out, whether or not they wait for it" {
+  var player = Player.seeking(156)
+  expect player.press("{left}\r").contains("Nobody to be seen")
+
+  // Going back would take Mum's eyes off that square.
+  screen = if each(true, false) { player.wait(1s) } else { player.press("{right}\r") }
+  expect Screen.new(screen).squares_with(board.feet_glyph) == [at(0, 2)]
+  expect screen.contains("Feet! But whose?")
+}
+
 test "Esc takes an aim back, on either side" {
   var seeking = Player.seeking(1), hiding = Player.new(1)
   expect seeking.press(left).contains("Mum would go left")
