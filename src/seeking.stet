@@ -53,6 +53,13 @@ pub fn Seeking.confirm(edit self, edit rng: Rng) {
     @round.moves_made() == was.moves_made()
   }
 
+  // The player misses nothing. Only the latest look is drawn, so any that's passed over has to be
+  // just like the one that was on the screen.
+  claim every at in was.known.looks.size..@round.known.looks.size - 1 {
+    @round.known.looks[at].yard == was.known.latest().yard
+      and @round.known.looks[at].seen == was.known.latest().seen
+  }
+
   direction = @aim else return
   @play_computer(edit rng)
 

@@ -355,3 +355,32 @@ test "whatever is typed, nothing panics or is cut off" {
 
   expect replays > 0
 }
+
+// Returns the squares with feet on them, and the dog's.
+fn figures_on(text: Str) -> (List<Square>, List<Square>) {
+  screen = Screen.new(text)
+  (screen.squares_with(board.feet_glyph), screen.squares_with("dog"))
+}
+
+test "however fast a seeker plays, all that the searchers see is put on the screen" {
+  set_time_limit(120s)
+  var sightings = 0
+  for seed in 0..20 {
+    var player = Player.seeking(u64(seed)), rng = random.new(seed), checked = 0
+    for _ in 0..200 {
+      before = figures_on(player.screen())
+      keys = Input.all[rng.below(Input.all.size)].keys
+      after = figures_on(if rng.below(8) == 0 { player.wait(1s) } else { player.press(keys) })
+      :seeking(game) = player.state.stage else break
+      for look in game.round.known.looks[checked..] {
+        dogs = grid.squares().filter(square => look.seen.dog == square)
+        expect [before, after].has((look.seen.feet, dogs))
+        sightings += look.seen.feet.size + dogs.size
+      }
+
+      checked = game.round.known.looks.size
+    }
+  }
+
+  expect sightings > 100
+}
