@@ -41,16 +41,18 @@ pub fn Seeking.aim_at(edit self, direction: Direction) {
 
 pub fn Seeking.cancel(edit self) { @aim = none }
 
-// Makes the move that's aimed, if it's legal. A quick player needn't wait for the child's step.
+// Makes the move that's aimed, if it's legal. A quick player needn't wait for the child's step, but
+// if that changes what's seen, the move stays aimed until they've looked and confirmed it again.
 pub fn Seeking.confirm(edit self, edit rng: Rng) {
   spec was = old @round
   claim if old @aim is some(direction)
       and yard.is_legal(was.known.latest().yard, Move { mover: old @selected, direction })
-      and not was.is_over() {
+      and not was.is_over()
+      and not step_brought_news(was, @round) {
     @round.moves_made() == was.moves_made() + 1
       and @round.known.latest().event == :seeker_moved(Move { mover: old @selected, direction })
   } else {
-    @round.moves_made() == was.moves_made()
+    @round.moves_made() == was.moves_made() and @aim == old @aim
   }
 
   // The player misses nothing. Only the latest look is drawn, so any that's passed over has to be
@@ -61,11 +63,20 @@ pub fn Seeking.confirm(edit self, edit rng: Rng) {
   }
 
   direction = @aim else return
+  shown = @round.known.latest().seen
   @play_computer(edit rng)
+  if @round.known.latest().seen != shown { return }
 
   // After a refusal the aim stays, so the prompt goes on saying what's in the way.
   @round.seek(Move { mover: @selected, direction }) catch _ { return }
   @aim = none
+}
+
+// Says that a step was due, and that it changed what the searchers see.
+spec fn step_brought_news(before: Round, after: Round) -> Bool {
+  before.phase() is :hider_to_step
+    and after.known.looks.get(before.known.looks.size) is some(look)
+    and look.seen != before.known.latest().seen
 }
 
 // Takes the child's step, if it's due.

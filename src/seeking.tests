@@ -44,6 +44,26 @@ test "the child gets its step even if the player doesn't wait" {
   expect game.round.moves_made() == 2 and game.round.known.looks[2].event is :hider_stepped
 }
 
+test "a hurried move stays aimed if the step changes what's seen, until it's confirmed again" {
+  var rng = random.new(1), outcomes = Set<Bool>()
+  for _ in 0..30 {
+    scene = sketched(["SSS.SSS.tt"], at(4, 0), at(0, 0))
+    var game = Seeking.of(Round.new(scene, Placing { child: at(9, 4), dog: at(2, 0) }))
+    for _ in 0..2 {
+      game.aim_at(:right)
+      game.confirm(edit rng)
+    }
+
+    has_dog_moved = game.round.placing().dog != at(2, 0)
+    expect game.round.moves_made() == if has_dog_moved { 1 } else { 2 }
+    game.confirm(edit rng)
+    expect game.round.moves_made() == 2 and game.round.known.latest().yard.mum == at(6, 0)
+    outcomes.add(has_dog_moved)
+  }
+
+  expect outcomes.size == 2
+}
+
 test "the selection goes round in both directions" {
   var game = seeking_for(at(9, 4))
   game.select_next(-1)

@@ -106,10 +106,11 @@ test "a window that's too small says so, and takes no moves" {
   expect player.screen().contains("20 moves until supper")
 }
 
-// Returns a player who has walked Mum to and fro until supper.
+// Returns a player who has walked Mum to and fro until supper. Each second Enter makes a move that
+// was held for a look, and otherwise does nothing.
 fn after_an_idle_search() -> Player {
   var player = Player.seeking(1)
-  _ = player.press("{left}\r{right}\r".repeat(10))
+  _ = player.press("{left}\r\r{right}\r\r".repeat(10))
   player
 }
 

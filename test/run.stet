@@ -31,7 +31,9 @@ fn main() {
   wait_for(terminal, edit screen, "play the seeker")
   terminal.add("1".bytes)
   wait_for(terminal, edit screen, "20 moves until supper")
-  terminal.add("\x1b[D\r\x1b[C\r".repeat(10).bytes)
+
+  // A hurried move takes a second Enter if the child's step changes what's seen.
+  terminal.add("\x1b[D\r\r\x1b[C\r\r".repeat(10).bytes)
   wait_for(terminal, edit screen, "the kid is still hidden")
   wait_for(terminal, edit screen, "Replay")
   terminal.add("x\r".bytes)
