@@ -143,6 +143,21 @@ test "a hider who never moves is found" {
   expect screen.contains("Found you!") and screen.contains("You lose.")
 }
 
+test "an Enter that's ignored doesn't change how a seed plays out" {
+  screens = ["2\r", "2\r\r"].map(start => {
+    var player = Player.new(7)
+    _ = player.press(start)
+    for _ in 0..3 {
+      _ = player.wait(1s)
+      _ = player.press("\r")
+    }
+
+    player.wait(1s)
+  })
+
+  expect screens[0] == screens[1]
+}
+
 test "? shows the rules, and the round waits for them" {
   var player = Player.new(1)
   expect player.press("2\r?").contains("The dog wanders too.")
