@@ -78,7 +78,7 @@ pub fn Hiding.confirm(edit self, edit rng: Rng) {
         from == was.placing().dog and to == @round.placing().dog
       }
   } else {
-    identical(self, old self)
+    identical(self, old self) and identical(rng, old rng)
   }
 
   to = Placing { child: @target(), dog: hider.wander(@round.placing().dog, edit rng) }
@@ -92,7 +92,7 @@ pub fn Hiding.play_computer(edit self, edit rng: Rng) {
     @round.known.latest().event is :seeker_moved(move)
       and round.records(old @round, :seeker_moved(move), @round)
   } else {
-    identical(self, old self)
+    identical(self, old self) and identical(rng, old rng)
   }
 
   if @round.phase() is not :seeker_to_move { return }

@@ -62,6 +62,9 @@ pub fn Seeking.confirm(edit self, edit rng: Rng) {
       and @round.known.looks[at].seen == was.known.latest().seen
   }
 
+  // Only the child's step spends any luck.
+  claim if was.phase() is not :hider_to_step or old @aim is none { identical(rng, old rng) }
+
   direction = @aim else return
   shown = @round.known.latest().seen
   @play_computer(edit rng)
@@ -93,7 +96,7 @@ pub fn Seeking.play_computer(edit self, edit rng: Rng) {
         from == was.placing().dog and to == @round.placing().dog
       }
   } else {
-    identical(self, old self)
+    identical(self, old self) and identical(rng, old rng)
   }
 
   if @round.phase() is not :hider_to_step { return }

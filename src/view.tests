@@ -400,3 +400,26 @@ test "however fast a seeker plays, all that the searchers see is put on the scre
 
   expect sightings > 100
 }
+
+// Counts the looks in the round that's being played or replayed.
+fn Player.looks(self) -> Int {
+  match @state.stage {
+    :menu | :choosing(_) => 0
+    :seeking(game) => game.round.known.looks.size
+    :hiding(game) => game.round.known.looks.size
+    :replay(ended, _) => ended.round.known.looks.size
+  }
+}
+
+test "a key or a wait that doesn't move the round on leaves the luck as it was" {
+  set_time_limit(120s)
+  seed = each(0..4)
+  var player = Player.new(u64(seed)), rng = random.new(seed)
+  _ = player.press(if seed % 2 == 0 { "1" } else { "2" })
+  for _ in 0..300 {
+    (looks, luck) = (player.looks(), player.state.rng.stand_in())
+    keys = Input.all[rng.below(Input.all.size)].keys
+    _ = if rng.below(4) == 0 { player.wait(500ms) } else { player.press(keys) }
+    if player.looks() == looks { expect player.state.rng.stand_in() == luck }
+  }
+}
