@@ -81,9 +81,11 @@ pub fn Hiding.confirm(edit self, edit rng: Rng) {
     identical(self, old self) and identical(rng, old rng)
   }
 
-  to = Placing { child: @target(), dog: hider.wander(@round.placing().dog, edit rng) }
+  // A refused step spends no luck, so that a stray key doesn't change how a seed plays out.
+  var luck = rng
+  to = Placing { child: @target(), dog: hider.wander(@round.placing().dog, edit luck) }
   @round.step(to) catch _ { return }
-  @aim = none
+  (@aim, rng) = (none, luck)
 }
 
 // Makes the seeker's move, if it's due.
