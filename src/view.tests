@@ -158,6 +158,13 @@ test "an Enter that's ignored doesn't change how a seed plays out" {
   expect screens[0] == screens[1]
 }
 
+test "a seed's second yard is the same whichever side played the first" {
+  var seeking = after_an_idle_search(), hiding = Player.new(1)
+  _ = hiding.press("2")
+  while not hiding.wait(1s).contains("rematch") { _ = hiding.press("\r") }
+  expect seeking.press("r") == hiding.press("x")
+}
+
 test "? shows the rules, and the round waits for them" {
   var player = Player.new(1)
   expect player.press("2\r?").contains("The dog wanders too.")
