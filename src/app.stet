@@ -17,16 +17,22 @@ pub type Stage =
   | hiding(Hiding)
   | replay(Replay, Side)
 
-pub data App {
-  stage: Stage = :menu,
-  rng: Rng,
-  shows_shading: Bool = true,
-  shows_rules: Bool = false,
+pub type App {
+  pub stage: Stage = :menu,
+  pub shows_shading: Bool = true,
+  pub shows_rules: Bool = false,
+
+  // Each round has its own random numbers, so that how one is played doesn't change the next.
+  pub rng: Rng,
+  seed: u64,
+  rounds_started: Int = 0,
 }
 
-pub fn App.new(seed: u64) -> App { App { rng: random.new(seed) } }
+pub fn App.new(seed: u64) -> App { App { rng: random.new(seed), seed } }
 
 pub fn App.start(edit self, side: Side) {
+  @rng = random.stream(@seed, @rounds_started)
+  @rounds_started += 1
   @stage = match side {
     :seeker => :seeking(Seeking.new(edit @rng))
     :hider => :choosing(Choosing.new(edit @rng))
