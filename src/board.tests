@@ -27,6 +27,16 @@ test "washing, figures, sight and shading can be told apart without color" {
   ]
 }
 
+test "the dog doesn't hide a warning, and Dad doesn't hide the route" {
+  scene = sketched(["SSS.tt.SSS"], at(4, 0), at(0, 0))
+  (picture, mark) = each(
+    (Picture { yard: scene, dog: at(2, 1), risky: Set.of([at(2, 1)]) }, "!"),
+    (Picture { yard: scene, trail: Map.of_pairs([(at(0, 0), Direction.right)]) }, "→"),
+  )
+
+  expect drawn(picture).any(line => line.contains(mark))
+}
+
 test "every shaded square shows it, whoever stands there" (
   seed: u32,
   shaded: List<Square>,
