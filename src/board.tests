@@ -1,4 +1,5 @@
 import random
+import ./screens { Screen }
 import ./sketches { at, sketched }
 
 fn drawn(picture: Picture) -> List<Text> {
@@ -49,5 +50,38 @@ test "every shaded square shows it, whoever stands there" (
   for square in grid.squares() {
     (x, y) = middle(square)
     expect (lines[y].char_list()[x + 2] == '░') == shaded.has(square)
+  }
+}
+
+test "every warning and arrow shows on its own square, and hides nobody" (
+  seed: u32,
+  risky: List<Square>,
+  steps: List<(Square, Direction)>,
+  child: Square,
+  dog: Square,
+) {
+  var rng = random.new(seed)
+  scene = yard.deal(edit rng)
+
+  // Marks are put under each figure too, since few would land there by chance.
+  figures = [child, dog, scene.mum, scene.dad]
+  plain = Picture { yard: scene, child, dog }
+  marked = Picture {
+    ..plain,
+    risky: Set.of(risky + figures.filter(_ => rng.chance(0.5))),
+    trail: Map.of_pairs(steps + rng.sample(figures, 2).map(square => (square, Direction.up))),
+  }
+
+  // On the screen, the board is below a title.
+  (before, after) =
+    (Screen.new("\n{drawn(plain).join("\n")}"), Screen.new("\n{drawn(marked).join("\n")}"))
+  expect Set.of(after.squares_with("!")) == marked.risky
+  for (direction, glyph) in [(Direction.up, "↑"), (:down, "↓"), (:left, "←"), (:right, "→")] {
+    expect after.squares_with(glyph)
+      == grid.squares().filter(square => marked.trail.get(square) == direction)
+  }
+
+  for name in ["Kid", "dog", "Mum", "Dad"] {
+    expect after.squares_with(name) == before.squares_with(name)
   }
 }

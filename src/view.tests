@@ -298,9 +298,7 @@ test "the hider's board shows where things really are, what's at risk and what t
     Placing { child, dog } = game.round.placing()
     expect screen.squares_with("You") == [child] and screen.squares_with("dog") == [dog]
     expect Set.of(screen.squares_with("░")) == game.round.known.shading()
-
-    // A figure covers the mark on its square.
-    expect Set.of(screen.squares_with("!")) == game.picture().risky.difference(Set.of([child, dog]))
+    expect Set.of(screen.squares_with("!")) == game.picture().risky
     marks_seen += screen.squares_with("!").size
     _ = player.press("{arrow_keys(Direction.all[turn % 4])}\r")
   }
