@@ -24,6 +24,7 @@ SPEC.md is a brief, so these were decided here.
 - The dog starts anywhere, and may share a square with anyone. Two lots of feet on one square look like one.
 - The hider, player or computer, sees the whole yard, including the dog.
 - The shading starts on. It assumes nothing about how the child or the dog likes to move.
+- A `!` or a route's arrow moves to an upper corner of its square when the middle is taken.
 - A preview shows the new sightlines, but not who is in them.
 - A seed fixes each round's yard, whichever side is played and however the earlier rounds went. The same moves then meet the same luck.
 - In a window under 80 by 24, the game waits and only quitting works.

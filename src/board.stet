@@ -1,7 +1,8 @@
 // Draws the yard. Each thing has its own glyphs, so the game can be played without color.
 //
 // A square is five cells wide and two tall, with a row for the washing line between squares.
-// Whoever stands on it is in the middle of its lower row, and shading is at that row's ends.
+// Whoever stands on it is in the middle of its lower row, and shading is at that row's ends. A
+// mark goes in the middle too, or in an upper corner if that's taken.
 import extra/tui { Color, Frame, Style }
 import ./grid { Direction, Square }
 import ./knowledge { Look }
@@ -33,6 +34,10 @@ pub data Picture {
 // Shows just what the searchers saw.
 pub fn Picture.of(look: Look) -> Picture {
   Picture { yard: look.yard, child: look.seen.child, dog: look.seen.dog, feet: look.seen.feet }
+}
+
+fn Picture.has_figure(self, square: Square) -> Bool {
+  [@yard.mum, @yard.dad].has(square) or @child == square or @dog == square or @feet.has(square)
 }
 
 table ground_color(visibility: Visibility) -> Color {
@@ -105,15 +110,7 @@ pub fn draw(edit frame: Frame, picture: Picture) {
     draw_piece(edit frame, view, piece, :piece(index), picture.selected == :piece(index))
   }
 
-  for square in picture.risky {
-    (x, y) = middle(square)
-    frame.put(x, y, "!", Style { ..risk_style, background: ground_color(view.at(square)) })
-  }
-
-  for square, direction in picture.trail {
-    draw_figure(edit frame, square, " {arrow(direction)} ", trail_style)
-  }
-
+  draw_marks(edit frame, view, picture)
   for searcher in Searcher.all { draw_searcher(edit frame, picture, searcher) }
   for square in picture.feet { draw_figure(edit frame, square, feet_glyph, feet_style) }
   if picture.child is some(child) {
@@ -180,6 +177,27 @@ fn draw_piece(edit frame: Frame, view: Sight, piece: Piece, mover: Mover, is_sel
   name = if is_selected { "‹{label(mover)}›" } else { " {label(mover)} " }
   tag = Style { color: :numbered(16), background: cloth.color, bold: true }
   frame.put(x - 3 + piece.cloth.pegs * square_width / 2, y + 1, name, tag)
+}
+
+fn draw_marks(edit frame: Frame, view: Sight, picture: Picture) {
+  for square in picture.risky {
+    (x, y) = middle(square)
+    style = Style { ..risk_style, background: ground_color(view.at(square)) }
+    if picture.has_figure(square) or picture.trail.has(square) {
+      frame.put(x - 2, y - 1, "!", style)
+    } else {
+      frame.put(x, y, "!", style)
+    }
+  }
+
+  for square, direction in picture.trail {
+    (x, y) = middle(square)
+    if picture.has_figure(square) {
+      frame.put(x + 2, y - 1, arrow(direction), trail_style)
+    } else {
+      draw_figure(edit frame, square, " {arrow(direction)} ", trail_style)
+    }
+  }
 }
 
 fn draw_searcher(edit frame: Frame, picture: Picture, searcher: Searcher) {
