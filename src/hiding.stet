@@ -24,11 +24,18 @@ pub fn Choosing.aim_at(edit self, direction: Direction) {
 
 // Returns none if the spot is in plain sight, which the prompt already says.
 pub fn Choosing.confirm(self) -> Hiding? {
+  claim (result is none) == (geometry.visibility(@scene, @spot) is :plain)
+  claim if result is some(game) {
+    game.round.route == [Placing { child: @spot, dog: @dog }]
+      and game.round.known.latest().yard == @scene
+  }
+
   started = Round.new(@scene, Placing { child: @spot, dog: @dog }) catch _ { return none }
   Hiding { round: started }
 }
 
 pub fn Choosing.picture(self) -> Picture {
+  claim result.yard == @scene and result.child == @spot and result.dog == @dog
   claim every square: Square { result.risky.has(square) == is_marked(@scene, square) }
 
   Picture {
@@ -120,6 +127,7 @@ pub fn computer_does_not_peek(take a: Hiding, take b: Hiding, luck: Rng) -> Proo
 pub fn Hiding.picture(self) -> Picture {
   claim result.shaded == @round.known.shading()
   claim result.yard == @round.known.latest().yard and result.dog == @round.placing().dog
+  claim result.child == @target()
   claim every square: Square { result.risky.has(square) == is_marked(result.yard, square) }
 
   look = @round.known.latest()

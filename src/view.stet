@@ -133,6 +133,8 @@ fn show_keys(keys: [(Text, Text)]) {
 }
 
 fn seeking_page(game: Seeking) -> Page {
+  claim identical(result.picture, game.picture())
+
   Page {
     heading: "You're seeking",
     picture: game.picture(),
@@ -166,6 +168,8 @@ fn handle_seeking(edit game: Seeking, edit rng: Rng) {
 }
 
 fn choosing_page(start: Choosing) -> Page {
+  claim identical(result.picture, start.picture())
+
   Page {
     heading: "You're hiding",
     picture: start.picture(),
@@ -180,6 +184,8 @@ fn choosing_page(start: Choosing) -> Page {
 }
 
 fn hiding_page(game: Hiding) -> Page {
+  claim identical(result.picture, game.picture())
+
   Page {
     heading: "You're hiding",
     picture: game.picture(),
@@ -200,6 +206,8 @@ fn handle_hiding(edit game: Hiding, edit rng: Rng) {
 }
 
 fn replay_page(ended: Replay, side: Side) -> Page {
+  claim identical(result.picture, Picture { ..ended.picture(), is_players_child: side is :hider })
+
   is_found = ended.round.phase() is :found
   moves = ended.round.moves_made().with_noun("move", "moves")
   Page {
