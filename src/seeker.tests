@@ -5,10 +5,12 @@ import ./sketches { at, sketched }
 type Habit = keeps_still | roams | careful
 
 // Plays the computer seeker against a child with this habit, to the end of the round.
-fn played(seed: Int, habit: Habit) -> Round {
+// It starts on `spot`, or else where the computer would hide.
+fn played(seed: Int, habit: Habit, spot: Square? = none) -> Round {
   var rng = random.new(seed)
   start = yard.deal(edit rng)
-  placing = Placing { child: hider.choose_start(start, edit rng), dog: hider.place_dog(edit rng) }
+  hidden_at = spot else hider.choose_start(start, edit rng)
+  placing = Placing { child: hidden_at, dog: hider.place_dog(edit rng) }
   var game = Round.new(start, placing)
   loop {
     game.seek(choose_move(game.known, edit rng))
@@ -34,6 +36,13 @@ fn finds_in_30_rounds(habit: Habit) -> Int {
 test "it nearly always finds a child who takes no care" {
   set_time_limit(120s)
   expect finds_in_30_rounds(each(:keeps_still, :roams)) >= 25
+}
+
+test "it finds a child who keeps still in a top corner at least a third of the time" {
+  set_time_limit(120s)
+  corner = each(at(0, 0), at(9, 0))
+  games = List.filled_by(30, seed => played(seed, :keeps_still, corner))
+  expect games.count(game => game.phase() is :found) >= 10
 }
 
 test "against the computer's own hiding, it's a fair game" {
