@@ -6,6 +6,9 @@ SPEC.md is a brief, so these were decided here.
 - **Must the hider move?** Keeping still counts as the secret step, for the dog too.
 - **Does "everything seen so far" include the dog?** Yes. The seeker doesn't know where the dog is unless it's seen, and feet that the dog couldn't have reached must be the child's.
 - **Must the player see every look?** Yes, since the shading counts it. So a hurried move sometimes takes a second Enter, as README.md says. The alternative is to queue that move, and make it after a pause.
+- **Should keeping still in a top corner be so good?** It wins about half of its rounds, as many as the computer's careful hiding does. The computer was left as it is. It could head for the corners sooner.
+- **Should the computer play its last move differently?** It plans for a next turn even then. In about one in eight of the rounds that get that far, its 20th move can't find the child although another might. It could instead make the move that uncovers the most.
+- **Should a hider's early arrow be kept?** Arrows and Enter do nothing while Mum and Dad are thinking. So an arrow just before their move, and Enter just after it, keeps the child still. The aim could be remembered instead.
 
 ## What must always hold
 1. The child is always on one real square, and gets there by legal steps. The replay shows that very route.
@@ -13,7 +16,7 @@ SPEC.md is a brief, so these were decided here.
 3. Sheets hide everything, and towels show feet without saying whose.
 4. Nobody peeks. The computer seeker knows only what was seen, and a player who seeks is shown all of that and no more.
 5. A turn moves one searcher one square, or one piece of washing one peg. Washing never overlaps or leaves its line.
-6. I'm found exactly when I'm in plain sight, and the round ends then or after 20 turns.
+6. The child is found exactly when it's in plain sight, and the round ends then or after 20 turns.
 
 ## Other rules
 - The yard is 10 squares by 6, with a washing line between each two rows. Each line has a sheet, a towel and one more of either. A sheet is three pegs wide, and a towel two.
