@@ -1,11 +1,6 @@
 # Notes
 
 ## Open questions
-SPEC.md is a brief, so these were decided here.
-- **How is a round won?** The seeker wins by getting the child in plain sight. Feet aren't enough. The hider wins by lasting through the seeker's 20th move.
-- **Must the hider move?** Keeping still counts as the secret step, for the dog too.
-- **Does "everything seen so far" include the dog?** Yes. The seeker doesn't know where the dog is unless it's seen, and feet that the dog couldn't have reached must be the child's.
-- **Must the player see every look?** Yes, since the shading counts it. So a hurried move sometimes takes a second Enter, as README.md says. The alternative is to queue that move, and make it after a pause.
 - **Should keeping still in a top corner be so good?** It wins about half of its rounds, as many as the computer's careful hiding does. The computer was left as it is. It could head for the corners sooner.
 - **Should the computer play its last move differently?** It plans for a next turn even then. In about one in eight of the rounds that get that far, its 20th move can't find the child although another might. It could instead make the move that uncovers the most.
 - **Should a hider's early arrow be kept?** Arrows and Enter do nothing while Mum and Dad are thinking. So an arrow just before their move, and Enter just after it, keeps the child still. The aim could be remembered instead.
@@ -19,6 +14,10 @@ SPEC.md is a brief, so these were decided here.
 6. The child is found exactly when it's in plain sight, and the round ends then or after 20 turns.
 
 ## Other rules
+- A find takes plain sight, so feet aren't enough. The hider wins by lasting through the seeker's 20th move.
+- Keeping still counts as the secret step, for the dog too.
+- What's seen of the dog counts as knowledge. The seeker doesn't know where the dog is unless it's seen, and feet that the dog couldn't have reached must be the child's.
+- A hurried move waits for a second Enter when the child's step changes what's seen, since the shading counts every look.
 - The yard is 10 squares by 6, with a washing line between each two rows. Each line has a sheet, a towel and one more of either. A sheet is three pegs wide, and a towel two.
 - A sightline runs between the middles of two squares. Where it passes exactly between two pegs it takes the clearer one, so an edge alone doesn't block it. People and the dog block nothing.
 - The searchers look after the seeker's move, and again after the child's step. The last turn has no step.
