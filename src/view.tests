@@ -143,6 +143,20 @@ test "a hider who never moves is found" {
   expect screen.contains("Found you!") and screen.contains("You lose.")
 }
 
+test "a hider who keeps still in a top corner loses on at least 75 of the seeds 1 to 100" {
+  set_time_limit(300s)
+  to_corner = each(left, right).repeat(5)
+  var losses = 0
+  for seed in 1..=100 {
+    var player = Player.new(u64(seed))
+    _ = player.press("2{to_corner}\r")
+    while not player.wait(computer_pause).contains("The round is over") { _ = player.press("\r") }
+    if player.screen().contains("You lose") { losses += 1 }
+  }
+
+  expect losses >= 75
+}
+
 test "an Enter that's ignored doesn't change how a seed plays out" {
   screens = ["2\r", "2\r\r"].map(start => {
     var player = Player.new(7)
