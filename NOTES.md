@@ -1,7 +1,6 @@
 # Notes
 
 ## Open questions
-- **Should keeping still in a top corner be so good?** It wins about half of its rounds, as many as the computer's careful hiding does. The computer was left as it is. It could head for the corners sooner.
 - **Should the computer play its last move differently?** It plans for a next turn even then. In about one in eight of the rounds that get that far, its 20th move can't find the child although another might. It could instead make the move that uncovers the most.
 - **Should a hider's early arrow be kept?** Arrows and Enter do nothing while Mum and Dad are thinking. So an arrow just before their move, and Enter just after it, keeps the child still. The aim could be remembered instead.
 
@@ -25,6 +24,7 @@
 - The child starts anywhere out of plain sight, and can never step into it.
 - The dog starts anywhere, and may share a square with anyone. Two lots of feet on one square look like one.
 - The hider, player or computer, sees the whole yard, including the dog.
+- Against the computer, a child who never moves is found in at least three rounds out of four, on any square. The computer's own hider lasts in at least one round out of four.
 - The shading starts on. It assumes nothing about how the child or the dog likes to move.
 - A `!` or a route's arrow moves to an upper corner of its square when the middle is taken.
 - A preview shows the new sightlines, but not who is in them.

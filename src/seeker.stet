@@ -9,7 +9,8 @@ import ./knowledge { Knowledge }
 import ./sight { Placing, Sight }
 import ./yard { Move, Yard }
 
-// These were tuned by playing it against the hiders in seeker.tests. Finding the child is worth 1.
+// These were tuned by playing it against the hiders in seeker.tests and test/strength.stet. Finding
+// the child is worth 1.
 const feet_worth = 0.1
 const next_turn_worth = 0.8
 const cost_per_step_away = 0.04
@@ -18,43 +19,65 @@ const max_whim = 0.01
 // How much the child is thought to like a risky square, compared with a safe one.
 const risk_appeal = 0.2
 
+// How much of its suspicion goes to a child who has never moved, for as long as there could be one.
+const stillness = 0.75
+
 // The chance that the child is on each square.
 type Hunches = Grid<F64>
+
+// A child who moves can slip back onto ground that's been searched, and one who keeps still can't.
+// Counted together, that ground would keep drawing the searchers away from the far corners.
+data Suspicion { moving: Hunches, still: Hunches }
 
 const squares = grid.squares()
 
 pub fn choose_move(known: Knowledge, edit rng: Rng) -> Move {
   claim yard.is_legal(known.latest().yard, result)
 
-  hunches = hunches_from(known)
+  suspicion = suspicion_from(known)
   var rated = List<(Move, F64)>()
   for (move, after) in known.latest().yard.options() {
-    rated.push((move, worth_of(after, hunches) + max_whim * rng.float()))
+    rated.push((move, worth_of(after, suspicion) + max_whim * rng.float()))
   }
 
   best = rated.max_by(option => option.1) else panic("some washing can always slide")
   best.0
 }
 
-// Each placing that's still possible counts toward its child's square. It counts for more the
-// longer that square has gone unseen, so that no corner is safe for good.
-fn hunches_from(known: Knowledge) -> Hunches {
-  var looks_unseen = Grid.filled(0)
+// Each placing that's still possible counts toward its child's square. For a child who moves, it
+// counts for more the longer that square has gone unseen. For one who keeps still, it counts only
+// if no look has shown the square to be empty.
+fn suspicion_from(known: Knowledge) -> Suspicion {
+  var looks_unseen = Grid.filled(0), was_empty = Grid.filled(false)
   for look in known.looks {
     for square in squares {
       is_unseen = look.sight.at(square) is :hidden
       looks_unseen.at(square) = if is_unseen { looks_unseen.at(square) + 1 } else { 0 }
+      if not is_unseen and not look.seen.feet.has(square) { was_empty.at(square) = true }
     }
   }
 
   risky = sight.at_risk(known.latest().yard)
-  var hunches = Grid.filled(0.0)
+  var moving = Grid.filled(0.0), still = Grid.filled(0.0)
   for Placing { child, .. } in known.placings {
-    hunches.at(child) += appeal(risky, child) * F64(4 + looks_unseen.at(child))
+    moving.at(child) += appeal(risky, child) * F64(4 + looks_unseen.at(child))
+    if not was_empty.at(child) { still.at(child) += 1.0 }
   }
 
-  total = squares.sum(square => hunches.at(square))
-  for square in squares { hunches.at(square) /= total }
+  has_moved = squares.all(square => still.at(square) == 0.0)
+  if has_moved {
+    return Suspicion { moving: scaled(moving, total: 1.0), still }
+  }
+
+  Suspicion {
+    moving: scaled(moving, total: 1.0 - stillness),
+    still: scaled(still, total: stillness),
+  }
+}
+
+fn scaled(take hunches: Hunches, total: F64) -> Hunches {
+  factor = total / squares.sum(square => hunches.at(square))
+  for square in squares { hunches.at(square) *= factor }
   hunches
 }
 
@@ -62,9 +85,15 @@ fn appeal(risky: Grid<Bool>, square: Square) -> F64 {
   if risky.at(square) { risk_appeal } else { 1.0 }
 }
 
-fn worth_of(scene: Yard, hunches: Hunches) -> F64 {
+fn worth_of(scene: Yard, suspicion: Suspicion) -> F64 {
   view = sight.sight_in(scene)
-  later = after_a_step(hunches, view, sight.at_risk(scene))
+  var hunches = suspicion.moving
+  var later = after_a_step(suspicion.moving, view, sight.at_risk(scene))
+  for square in squares {
+    hunches.at(square) += suspicion.still.at(square)
+    if view.at(square) is not :plain { later.at(square) += suspicion.still.at(square) }
+  }
+
   var best_next = 0.0
   for (_, next) in scene.options() {
     best_next = max(best_next, uncovered(sight.sight_in(next), later))

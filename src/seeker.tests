@@ -38,11 +38,11 @@ test "it nearly always finds a child who takes no care" {
   expect finds_in_30_rounds(each(:keeps_still, :roams)) >= 25
 }
 
-test "it finds a child who keeps still in a top corner at least a third of the time" {
+test "it finds a child who keeps still in a top corner three times out of four" {
   set_time_limit(120s)
   corner = each(at(0, 0), at(9, 0))
   games = List.filled_by(30, seed => played(seed, :keeps_still, corner))
-  expect games.count(game => game.phase() is :found) >= 10
+  expect games.count(game => game.phase() is :found) >= 23
 }
 
 test "against the computer's own hiding, it's a fair game" {

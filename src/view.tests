@@ -314,7 +314,10 @@ test "the hider's board shows where things really are, what's at risk and what t
     expect Set.of(screen.squares_with("░")) == game.round.known.shading()
     expect Set.of(screen.squares_with("!")) == game.picture().risky
     marks_seen += screen.squares_with("!").size
-    _ = player.press("{arrow_keys(Direction.all[turn % 4])}\r")
+
+    // A refused step stays aimed, so the child takes it back and keeps still.
+    answer = player.press("{arrow_keys(Direction.all[turn % 4])}\r")
+    if answer.contains("You can't: it's in plain sight.") { _ = player.press("{escape}\r") }
   }
 
   expect marks_seen > 0
