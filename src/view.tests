@@ -57,6 +57,22 @@ test "the hider picks a spot, and steps after the computer has moved" {
   expect player.wait(1s).contains("18 moves")
 }
 
+// Returns a hider on seed 7, who has typed these keys while Mum and Dad thought of their first
+// move.
+fn after_typing_early(keys: Str) -> Player {
+  var player = Player.new(7)
+  expect player.press("2\r").contains("thinking") and player.press(keys).contains("thinking")
+  expect player.wait(computer_pause).contains("19 moves")
+  player
+}
+
+test "an arrow that's pressed while Mum and Dad are thinking is kept for the step" {
+  var player = after_typing_early(right)
+  expect player.screen().contains(" Step right?")
+  expect Screen.new(player.press("\r")).squares_with("You") == [at(6, 0)]
+  expect player.state.stage is :hiding(game) and game.round.placing().child == at(6, 0)
+}
+
 test "the seeker aims and confirms, and the child steps after a pause" {
   var player = Player.seeking(1)
   expect player.screen().contains("20 moves until supper")
