@@ -55,6 +55,8 @@ pub type Hiding { pub readonly round: Round, aim: Direction? = none }
 
 // Aiming back the other way returns to the child's own square.
 pub fn Hiding.aim_at(edit self, direction: Direction) {
+  claim identical(@round, old @round)
+
   if @round.phase() is not :hider_to_step { return }
   if @aim == direction.opposite() {
     @aim = none
@@ -63,7 +65,11 @@ pub fn Hiding.aim_at(edit self, direction: Direction) {
   }
 }
 
-pub fn Hiding.cancel(edit self) { @aim = none }
+pub fn Hiding.cancel(edit self) {
+  claim identical(@round, old @round) and @aim is none
+
+  @aim = none
+}
 
 fn Hiding.target(self) -> Square {
   claim result.column == @round.placing().child.column + (@aim?.columns else 0)
@@ -104,6 +110,9 @@ pub fn Hiding.play_computer(edit self, edit rng: Rng) {
     identical(self, old self) and identical(rng, old rng)
   }
 
+  // An aim isn't a step, and it's still there afterward.
+  claim @round.placing() == (old self).round.placing() and @aim == old @aim
+
   if @round.phase() is not :seeker_to_move { return }
   @round.seek(seeker.choose_move(@round.known, edit rng)) catch _ {
     panic("the computer moves legally")
@@ -122,6 +131,21 @@ pub fn computer_does_not_peek(take a: Hiding, take b: Hiding, luck: Rng) -> Proo
   proof_only(
     a.round.known.latest().event == b.round.known.latest().event and identical(luck_a, luck_b)
   )
+}
+
+// An arrow counts the same before the computer's move as after it. So none is lost, and none
+// changes that move, whether it finds the child, or the luck.
+pub fn an_early_arrow_is_as_good(game: Hiding, arrow: Direction, luck: Rng) -> ProofOnly<Bool> {
+  claim result
+
+  var early = copy game, early_luck = luck
+  early.aim_at(arrow)
+  early.play_computer(edit early_luck)
+
+  var late = copy game, late_luck = luck
+  late.play_computer(edit late_luck)
+  late.aim_at(arrow)
+  proof_only(identical(early, late) and identical(early_luck, late_luck))
 }
 
 pub fn Hiding.picture(self) -> Picture {

@@ -461,3 +461,47 @@ test "a key or a wait that doesn't move the round on leaves the luck as it was" 
     if player.looks() == looks { expect player.state.rng.stand_in() == luck }
   }
 }
+
+// Returns the square that "You" is drawn on, and those with an arrow.
+fn aim_on(text: Str) -> (List<Square>, List<Square>) {
+  screen = Screen.new(text)
+  (screen.squares_with("You"), ["↑", "↓", "←", "→"].flat_map(arrow => screen.squares_with(arrow)))
+}
+
+test "whatever a hider types early, the round goes as if they had aimed on their own turn" {
+  set_time_limit(120s)
+  confirming = ["\r", " "]
+  keyboard = [left, right, arrow_keys(:up), arrow_keys(:down), escape, "\r", " "]
+  var refusals = 0, finds_while_aiming = 0
+  for seed in 0..20 {
+    var hasty = Player.new(u64(seed)), patient = Player.new(u64(seed)), rng = random.new(seed)
+    _ = (hasty.press("2\r"), patient.press("2\r"))
+    loop {
+      // These are spread through the pause, which they neither cut short nor draw out.
+      keys = List.filled_by(rng.below(5), _ => keyboard[rng.below(keyboard.size)])
+      for key in keys { _ = (hasty.wait(100ms), hasty.press(key)) }
+      thinking = hasty.wait(computer_pause - 100ms * keys.size - 1ms)
+      expect thinking.contains("thinking")
+      _ = (hasty.wait(1ms), patient.wait(computer_pause))
+      if patient.screen().contains("The round is over") {
+        if not aim_on(thinking).1.is_empty() { finds_while_aiming += 1 }
+        break
+      }
+
+      due = patient.press(keys.filter(key => not confirming.has(key)).join(""))
+      expect aim_on(thinking) == aim_on(due) and hasty.frame().runs() == patient.frame().runs()
+      expect hasty.state.rng.stand_in() == patient.state.rng.stand_in()
+
+      is_refused = due.contains("You can't")
+      if is_refused { refusals += 1 }
+      step = if is_refused { "\r{escape}\r" } else { "\r" }
+      expect hasty.press(step) == patient.press(step)
+    }
+
+    // The last picture is the same, and so is each one in the replay.
+    expect hasty.screen() == patient.screen()
+    for _ in 0..hasty.looks() { expect hasty.press(left) == patient.press(left) }
+  }
+
+  expect refusals > 0 and finds_while_aiming > 0
+}
