@@ -2,13 +2,12 @@
 
 ## Open questions
 - **Should the computer play its last move differently?** It plans for a next turn even then. In about one in eight of the rounds that get that far, its 20th move can't find the child although another might. It could instead make the move that uncovers the most.
-- **Should a hider's early arrow be kept?** Arrows and Enter do nothing while Mum and Dad are thinking. So an arrow just before their move, and Enter just after it, keeps the child still. The aim could be remembered instead.
 
 ## What must always hold
-1. The child is always on one real square, and gets there by legal steps. The replay shows that very route.
+1. The child is always on one real square, and gets there by legal steps, each confirmed on its own turn and never into plain sight. An aim isn't a step. The replay shows that very route.
 2. A square is shaded exactly when the child could be there, given everything seen so far.
 3. Sheets hide everything, and towels show feet without saying whose.
-4. Nobody peeks. The computer seeker knows only what was seen, and a player who seeks is shown all of that and no more.
+4. Nobody peeks. The computer seeker knows only what was seen, and a player who seeks is shown all of that and no more. Where the hider is aiming never changes the computer's move, or the luck of a seed.
 5. A turn moves one searcher one square, or one piece of washing one peg. Washing never overlaps or leaves its line.
 6. The child is found exactly when it's in plain sight, and the round ends then or after 20 turns.
 
@@ -25,6 +24,7 @@
 - The dog starts anywhere, and may share a square with anyone. Two lots of feet on one square look like one.
 - The hider, player or computer, sees the whole yard, including the dog.
 - Against the computer, a child who never moves is found in at least three rounds out of four, on any square. The computer's own hider lasts in at least one round out of four.
+- An aim that's set while Mum and Dad are thinking is drawn at once, and the prompt judges it after their move. Until it's confirmed, the child is found or missed on its old square.
 - The shading starts on. It assumes nothing about how the child or the dog likes to move.
 - A `!` or a route's arrow moves to an upper corner of its square when the middle is taken.
 - A preview shows the new sightlines, but not who is in them.

@@ -53,11 +53,11 @@ pub fn Choosing.prompt(self) -> Text { "Hide here? {verdict(@scene, @spot)}" }
 pub type Hiding { pub readonly round: Round, aim: Direction? = none }
   claim if @aim is some(direction) { @round.placing().child.toward(direction) is not none }
 
-// Aiming back the other way returns to the child's own square.
+// The player may aim while the computer is thinking. Aiming back the other way returns to the
+// child's own square.
 pub fn Hiding.aim_at(edit self, direction: Direction) {
   claim identical(@round, old @round)
 
-  if @round.phase() is not :hider_to_step { return }
   if @aim == direction.opposite() {
     @aim = none
   } else if @round.placing().child.toward(direction) is not none {

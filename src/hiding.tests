@@ -45,11 +45,11 @@ test "a step into plain sight is refused" {
   expect game.round.phase() is :hider_to_step
 }
 
-test "keys do nothing while the computer is thinking" {
+test "the child can aim while the computer is thinking, but not step" {
   var game = choosing(at(5, 4)).confirm() else panic("the spot is hidden"), rng = random.new(1)
   game.aim_at(:left)
   game.confirm(edit rng)
-  expect game.round.route.size == 1 and game.picture().child == at(5, 4)
+  expect game.round.route.size == 1 and game.picture().child == at(4, 4)
 }
 
 test "a child who stays off the marked squares isn't found by the next move" {

@@ -73,6 +73,50 @@ test "an arrow that's pressed while Mum and Dad are thinking is kept for the ste
   expect player.state.stage is :hiding(game) and game.round.placing().child == at(6, 0)
 }
 
+test "an early Enter or Space takes no step, and leaves the aim and the luck alone" {
+  var hasty = after_typing_early("{right}{each("\r", " ")}"), plain = after_typing_early(right)
+  expect hasty.screen().contains(" Step right?")
+  expect hasty.state.stage is :hiding(game) and game.round.route.all(each => each.child == at(5, 0))
+  expect hasty.screen() == plain.screen() and hasty.press("\r") == plain.press("\r")
+}
+
+test "an early aim can be taken back" {
+  expect after_typing_early("{right}{each(escape, left)}").screen().contains(" Keep still?")
+}
+
+// Returns a hider who has kept still on the spot that's offered for this many turns, and has then
+// aimed while Mum and Dad are thinking.
+fn aiming_early(seed: u64, turns: Int, arrow: Str) -> Player {
+  var player = Player.new(seed)
+  _ = player.press("2\r")
+  for _ in 0..turns { _ = (player.wait(computer_pause), player.press("\r")) }
+  expect player.press(arrow).contains("thinking")
+  player
+}
+
+test "an early aim is judged against the sightlines after their move" {
+  var player = aiming_early(3, turns: 6, arrow: arrow_keys(:down))
+  expect player.state.stage is :hiding(game)
+    and game.round.known.latest().sight.at(at(5, 1)) is :hidden
+
+  judged = player.wait(computer_pause)
+  expect judged.contains(" Step down? You can't: it's in plain sight.")
+  expect player.press("\r") == judged
+}
+
+test "a child who has only aimed is found on its own square" {
+  var player = aiming_early(5, turns: 3, arrow: arrow_keys(:down))
+  expect aim_on(player.screen()) == ([at(5, 1)], [at(5, 0)])
+  expect player.wait(computer_pause).contains("found you in 4 moves")
+  expect player.state.stage is :replay(ended, _)
+    and ended.round.known.latest().sight.at(at(5, 1)) is :hidden
+
+  for _ in 0..player.looks() {
+    expect aim_on(player.screen()) == ([at(5, 0)], [])
+    _ = player.press(left)
+  }
+}
+
 test "the seeker aims and confirms, and the child steps after a pause" {
   var player = Player.seeking(1)
   expect player.screen().contains("20 moves until supper")
