@@ -1,6 +1,8 @@
+import ./grid { Direction }
 import ./hider
 import ./round { Round }
 import ./sketches { at, sketched }
+import ./yard { Mover }
 
 type Habit = keeps_still | roams | careful
 
@@ -68,4 +70,55 @@ test "it makes the same move wherever the unseen child really is" {
   })
 
   expect moves[0] == moves[1] and moves[0] == moves[2]
+}
+
+// Returns how many shaded squares would be in plain sight after this move.
+fn shaded_in_sight(game: Round, move: Move) -> Int {
+  view = sight.sight_in(game.known.latest().yard.after(move))
+  game.known.shading().count(square => view.at(square) is :plain)
+}
+
+// Returns a round of seed 66 at its 20th move, with the child keeping still in the top right
+// corner.
+fn at_the_last_move() -> Round {
+  (mum, b, h, k) = (Mover.searcher(:mum), Mover.piece(1), Mover.piece(7), Mover.piece(10))
+
+  // Each is a move, and where the dog went after it.
+  turns: List<(Mover, Direction, Square)> = [
+    (mum, :right, at(6, 1)),
+    (mum, :up, at(5, 1)),
+    (k, :right, at(5, 0)),
+    (mum, :left, at(5, 1)),
+    (mum, :up, at(5, 1)),
+    (h, :right, at(4, 1)),
+    (mum, :up, at(4, 1)),
+    (mum, :right, at(4, 1)),
+    (mum, :right, at(3, 1)),
+    (mum, :right, at(4, 1)),
+    (mum, :right, at(3, 1)),
+    (mum, :up, at(3, 2)),
+    (mum, :left, at(4, 2)),
+    (mum, :left, at(4, 3)),
+    (mum, :left, at(5, 3)),
+    (b, :right, at(6, 3)),
+    (mum, :right, at(5, 3)),
+    (mum, :left, at(5, 3)),
+    (mum, :down, at(4, 3)),
+  ]
+
+  var rng = random.new(66)
+  var game = Round.new(yard.deal(edit rng), Placing { child: at(9, 0), dog: at(6, 1) })
+  for (mover, direction, dog) in turns {
+    game.seek(Move { mover, direction })
+    game.step(Placing { child: at(9, 0), dog })
+  }
+
+  game
+}
+
+test "its 20th move uncovers three shaded squares, where moving Mum left would" {
+  var rng = random.new(each(0..5))
+  game = at_the_last_move()
+  expect shaded_in_sight(game, Move { mover: :searcher(:mum), direction: :left }) == 3
+  expect shaded_in_sight(game, choose_move(game.known, edit rng)) == 3
 }
