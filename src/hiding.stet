@@ -110,6 +110,12 @@ pub fn Hiding.play_computer(edit self, edit rng: Rng) {
     identical(self, old self) and identical(rng, old rng)
   }
 
+  // The 20th move is the last chance to find the child.
+  claim if (old self).round.phase() is :seeker_to_move and (old self).round.moves_made() == 19 {
+    @round.known.latest().event is :seeker_moved(move)
+      and seeker.uncovers_the_most((old self).round.known, move)
+  }
+
   // An aim isn't a step, and it's still there afterward.
   claim @round.placing() == (old self).round.placing() and @aim == old @aim
 

@@ -4,6 +4,7 @@
 // It spreads its hunches over the shaded squares, and picks the move that uncovers the most of
 // them, now and with the best move after the child's step.
 import random { Rng }
+import ./geometry
 import ./grid { Grid, Square }
 import ./knowledge { Knowledge }
 import ./sight { Placing, Sight }
@@ -31,8 +32,31 @@ data Suspicion { moving: Hunches, still: Hunches }
 
 const squares = grid.squares()
 
+// Counts the shaded squares that are in plain sight in this yard.
+spec fn shaded_in_view(known: Knowledge, scene: Yard) -> Int {
+  squares.count(
+    square => geometry.visibility(scene, square) is :plain
+      and any placing in known.placings { placing.child == square }
+  )
+}
+
+// Says that no legal move would put more shaded squares in plain sight than this one does.
+pub spec fn uncovers_the_most(known: Knowledge, move: Move) -> Bool {
+  scene = known.latest().yard
+  any moved: Yard {
+    yard.is_moved(scene, move, moved) and every other: Move {
+      every after: Yard {
+        if yard.is_legal(scene, other) and yard.is_moved(scene, other, after) {
+          shaded_in_view(known, after) <= shaded_in_view(known, moved)
+        }
+      }
+    }
+  }
+}
+
 pub fn choose_move(known: Knowledge, edit rng: Rng) -> Move {
   claim yard.is_legal(known.latest().yard, result)
+  claim if known.looks.size / 2 == 19 { uncovers_the_most(known, result) }
 
   suspicion = suspicion_from(known)
   var rated = List<(Move, F64)>()

@@ -122,3 +122,32 @@ test "its 20th move uncovers three shaded squares, where moving Mum left would" 
   expect shaded_in_sight(game, Move { mover: :searcher(:mum), direction: :left }) == 3
   expect shaded_in_sight(game, choose_move(game.known, edit rng)) == 3
 }
+
+// Returns a round at its 20th move, after aimless moves. Returns none if one found the child.
+fn after_aimless_moves(edit rng: Rng) -> Round? {
+  start = yard.deal(edit rng)
+  child = hider.choose_start(start, edit rng)
+  var game = Round.new(start, Placing { child, dog: hider.place_dog(edit rng) })
+  for _ in 0..19 {
+    options = game.known.latest().yard.options()
+    game.seek(options[rng.below(options.size)].0)
+    if game.is_over() { return none }
+    game.step(Placing { child, dog: hider.wander(game.placing().dog, edit rng) })
+  }
+
+  game
+}
+
+test "no move would uncover more shaded squares than its 20th, even if just one uncovers three" {
+  set_time_limit(120s)
+  var lone_threes = 0
+  for seed in 0..40 {
+    var rng = random.new(seed)
+    game = after_aimless_moves(edit rng) else continue
+    counts = game.known.latest().yard.options().map(option => shaded_in_sight(game, option.0))
+    expect counts.max() == shaded_in_sight(game, choose_move(game.known, edit rng))
+    if counts.filter(count => count >= 3) == [3] { lone_threes += 1 }
+  }
+
+  expect lone_threes > 0
+}
