@@ -1,7 +1,7 @@
 # Notes
 
 ## Open questions
-- **Should the computer play its last move differently?** It plans for a next turn even then. In about one in eight of the rounds that get that far, its 20th move can't find the child although another might. It could instead make the move that uncovers the most.
+None.
 
 ## What must always hold
 1. The child is always on one real square, and gets there by legal steps, each confirmed on its own turn and never into plain sight. An aim isn't a step. The replay shows that very route.
@@ -10,6 +10,7 @@
 4. Nobody peeks. The computer seeker knows only what was seen, and a player who seeks is shown all of that and no more. Where the hider is aiming never changes the computer's move, or the luck of a seed.
 5. A turn moves one searcher one square, or one piece of washing one peg. Washing never overlaps or leaves its line.
 6. The child is found exactly when it's in plain sight, and the round ends then or after 20 turns.
+7. No legal move would put more shaded squares in plain sight than the computer's 20th does.
 
 ## Other rules
 - A find takes plain sight, so feet aren't enough. The hider wins by lasting through the seeker's 20th move.

@@ -2,11 +2,12 @@
 // the Round, so it can't peek.
 //
 // It spreads its hunches over the shaded squares, and picks the move that uncovers the most of
-// them, now and with the best move after the child's step.
+// them, now and with the best move after the child's step. Its last move goes by the shading alone.
 import random { Rng }
 import ./geometry
 import ./grid { Grid, Square }
 import ./knowledge { Knowledge }
+import ./round
 import ./sight { Placing, Sight }
 import ./yard { Move, Yard }
 
@@ -58,6 +59,7 @@ pub fn choose_move(known: Knowledge, edit rng: Rng) -> Move {
   claim yard.is_legal(known.latest().yard, result)
   claim if known.looks.size / 2 == 19 { uncovers_the_most(known, result) }
 
+  if known.looks.size / 2 == round.turns - 1 { return last_move(known) }
   suspicion = suspicion_from(known)
   var rated = List<(Move, F64)>()
   for (move, after) in known.latest().yard.options() {
@@ -66,6 +68,24 @@ pub fn choose_move(known: Knowledge, edit rng: Rng) -> Move {
 
   best = rated.max_by(option => option.1) else panic("some washing can always slide")
   best.0
+}
+
+// There's no next turn to plan for, so only what's put in plain sight counts.
+fn last_move(known: Knowledge) -> Move {
+  claim yard.is_legal(known.latest().yard, result) and uncovers_the_most(known, result)
+
+  options = known.latest().yard.options()
+  best = options.max_by(option => count_in_plain_sight(known, option.1))
+    else panic("some washing can always slide")
+  best.0
+}
+
+fn count_in_plain_sight(known: Knowledge, scene: Yard) -> Int {
+  claim result == shaded_in_view(known, scene)
+
+  shaded = known.shading()
+  view = sight.sight_in(scene)
+  squares.count(square => shaded.has(square) and view.at(square) is :plain)
 }
 
 // Each placing that's still possible counts toward its child's square. For a child who moves, it
