@@ -4,6 +4,7 @@ import ./screens { Reasoner, Screen }
 import ./seeker
 import ./sight { Placing }
 import ./sketches { at, sketched }
+import ./themes { Cell, Theme, contrast }
 import ./yard { Move }
 
 const left = "\x1b[D"
@@ -548,4 +549,43 @@ test "whatever a hider types early, the round goes as if they had aimed on their
   }
 
   expect refusals > 0 and finds_while_aiming > 0
+}
+
+// Returns the column and row at which this text starts.
+fn place_of(frame: tui.Frame, text: Str) -> (Int, Int) {
+  lines = frame.text().lines().map(line => copy line)
+  row = lines.find_where(line => line.contains(text)) else panic("it isn't on the screen")
+  (lines[row].cut_text(text).0.char_count(), row)
+}
+
+// Returns the least contrast between a block of sheet and the cells that border it.
+fn contrast_around(cells: [List<Cell>], corner: (Int, Int), size: (Int, Int), theme: Theme) -> F64 {
+  ((x, y), (width, height)) = (corner, size)
+  var least = 21.0
+  for row in y - 1..=y + height {
+    for column in x - 1..=x + width {
+      if x <= column < x + width and y <= row < y + height { continue }
+      least = min(least, contrast(cells[y][x].fill(theme), cells[row][column].fill(theme)))
+    }
+  }
+
+  least
+}
+
+test "the title stands out from its sheet, and that from its surroundings, light or dark" {
+  (theme, frame) = (each(Theme.all), Player.new(1).frame())
+  (cells, title) = (themes.cells_of(frame), "Feet Beneath the Sheets")
+  (x, y) = place_of(frame, title)
+  for cell in cells[y][x..x + title.size] {
+    (ink, paper) = cell.ink_and_paper(theme)
+    expect contrast(ink, paper) >= 7.0 and paper == cells[y - 1][x].fill(theme)
+  }
+
+  expect contrast_around(cells, place_of(frame, "█"), (34, 5), theme) >= 7.0
+}
+
+test "the legend's sheet stands out from its surroundings, light or dark" {
+  (theme, frame) = (each(Theme.all), Player.seeking(1).frame())
+  swatch = place_of(frame, "███ sheet: hides all")
+  expect contrast_around(themes.cells_of(frame), swatch, (3, 1), theme) >= 7.0
 }

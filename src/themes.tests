@@ -1,0 +1,64 @@
+// Works out how a frame looks on a terminal with a light or a dark theme.
+import extra/tui { Color, Frame, Style }
+
+// The terminal's own colors, as entries in its palette of 256.
+pub table Theme  | ink: u8 | paper: u8 {
+  black_on_white | 16      | 231
+  white_on_black | 231     | 16
+}
+
+pub data Cell { glyph: Char, style: Style }
+
+pub fn cells_of(frame: Frame) -> List<List<Cell>> {
+  frame.runs().map(runs => {
+    var row =
+      runs.flat_map(run => run.text.char_list().map(glyph => Cell { glyph, style: run.style }))
+    row.grow_to(frame.columns, Cell { glyph: ' ', style: Style {} })
+    row
+  })
+}
+
+// Returns a color's red, green and blue. Themes differ on the named ones, so these are xterm's.
+fn channels(color: Color, usual: u8) -> [Int; 3] {
+  match color {
+    :usual => channels(:numbered(usual), usual)
+    :cyan => [0, 205, 205]
+    :yellow => [205, 205, 0]
+    :numbered(entry) if entry >= 232 => [8 + 10 * (Int(entry) - 232); 3]
+    :numbered(entry) if entry >= 16 => {
+      (cube, levels) = (Int(entry) - 16, [0, 95, 135, 175, 215, 255])
+      [levels[cube / 36], levels[cube / 6 % 6], levels[cube % 6]]
+    }
+    else => panic("add this color here")
+  }
+}
+
+// This and `contrast` are as WCAG defines them.
+fn luminance(color: [Int; 3]) -> F64 {
+  linear = color.map(channel => {
+    level = F64(channel) / 255.0
+    if level <= 0.04045 { level / 12.92 } else { ((level + 0.055) / 1.055).pow(2.4) }
+  })
+
+  0.2126 * linear[0] + 0.7152 * linear[1] + 0.0722 * linear[2]
+}
+
+// Returns 1 for two colors that are as light as each other, and 21 for black and white.
+pub fn contrast(a: F64, b: F64) -> F64 { (max(a, b) + 0.05) / (min(a, b) + 0.05) }
+
+// Returns the luminance of the cell's glyph, and of what's behind it.
+pub fn Cell.ink_and_paper(self, theme: Theme) -> (F64, F64) {
+  var ink = channels(@style.color, theme.ink), paper = channels(@style.background, theme.paper)
+  if @style.reverse { swap(edit ink, edit paper) }
+  if @style.dim {
+    for at in 0..3 { ink[at] = (ink[at] + paper[at]) / 2 }
+  }
+
+  (luminance(ink), luminance(paper))
+}
+
+// Returns the luminance of most of the cell.
+pub fn Cell.fill(self, theme: Theme) -> F64 {
+  (ink, paper) = @ink_and_paper(theme)
+  if @glyph == '█' { ink } else { paper }
+}
