@@ -589,3 +589,35 @@ test "the legend's sheet stands out from its surroundings, light or dark" {
   swatch = place_of(frame, "███ sheet: hides all")
   expect contrast_around(themes.cells_of(frame), swatch, (3, 1), theme) >= 7.0
 }
+
+// Returns the glyphs whose contrast is under 3 to 1, which is WCAG's least for a graphic. It leaves
+// out those on the yard's ground, which is painted the same whatever the theme.
+fn faint_glyphs(frame: tui.Frame, theme: Theme) -> Set<Char> {
+  grounds = sight.Visibility.all.map(visibility => board.ground_style(visibility).background)
+  var faint = Set<Char>()
+  for row in themes.cells_of(frame) {
+    for cell in row {
+      if cell.glyph == ' ' { continue }
+      if cell.style.color is not :usual and grounds.has(cell.style.background) { continue }
+      (ink, paper) = cell.ink_and_paper(theme)
+      if contrast(ink, paper) < 3.0 { faint.add(cell.glyph) }
+    }
+  }
+
+  faint
+}
+
+test "nothing is faint on any screen, whether the terminal is light or dark" {
+  set_time_limit(120s)
+  (theme, seed) = (each(Theme.all), each(0..2))
+  var player = Player.new(u64(seed)), rng = random.new(seed), replays = 0
+  var faint = faint_glyphs(player.frame(), theme)
+  _ = player.press(if seed == 0 { "1" } else { "2" })
+  for _ in 0..150 {
+    faint.add_all(faint_glyphs(player.frame(), theme))
+    if player.state.stage is :replay(_, _) { replays += 1 }
+    _ = (player.press(Input.all[rng.below(Input.all.size)].keys), player.wait(1s))
+  }
+
+  expect faint.keys() == [] and replays > 0
+}
