@@ -30,4 +30,5 @@ None.
 - A `!` or a route's arrow moves to an upper corner of its square when the middle is taken.
 - A preview shows the new sightlines, but not who is in them.
 - A seed fixes each round's yard, whichever side is played and however the earlier rounds went. The same moves then meet the same luck.
+- Every screen is readable on a white background and on a black one. The title's banner and the legend are drawn on black, whatever the terminal's own colors.
 - In a window under 80 by 24, the game waits and only quitting works.

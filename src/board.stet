@@ -64,6 +64,10 @@ pub fn ground_style(visibility: Visibility) -> Style {
   Style { color, background: ground_color(visibility) }
 }
 
+// The yard's colors are chosen for dark ground, and the terminal's own background may be white. So
+// whatever uses them outside the fence is drawn on this.
+pub const backdrop = Style { color: :numbered(231), background: :numbered(16) }
+
 pub const shade_color: Color = :numbered(135)
 pub const selected_color: Color = :numbered(226)
 pub const sheet_color: Color = :numbered(255)

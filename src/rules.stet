@@ -1,6 +1,6 @@
 // The title screen, which also says how to play.
 import extra/term_ui as ui
-import extra/tui { Frame, Style }
+import extra/tui { Color, Frame, Style }
 import ./board
 import ./round
 import ./sight
@@ -20,24 +20,29 @@ pub fn show() {
 
 // The title hangs on a sheet, between two towels with feet beneath them.
 fn draw_banner(edit frame: Frame) {
-  frame.put(4, 1, "┏{"─".repeat(70)}┓", board.wood)
+  for row in 0..7 { frame.put(1, row, " ".repeat(78), board.backdrop) }
+
+  wood = on_backdrop(board.wood.color)
+  frame.put(4, 1, "┏{"─".repeat(70)}┓", wood)
   for row in 2..7 {
-    frame.put(4, row, "┃", board.wood)
-    frame.put(75, row, "┃", board.wood)
+    frame.put(4, row, "┃", wood)
+    frame.put(75, row, "┃", wood)
   }
 
-  frame.put(2, 6, "ʷ".repeat(76), Style { color: :numbered(107) })
+  frame.put(2, 6, "ʷ".repeat(76), on_backdrop(:numbered(107)))
 
-  sheet = Style { color: board.sheet_color }
+  sheet = on_backdrop(board.sheet_color)
   for row in 1..6 { frame.put(23, row, "█".repeat(34), sheet) }
   frame.put(28, 3, "Feet Beneath the Sheets", Style { ..sheet, bold: true, reverse: true })
 
   for column in [9, 61] {
     for row in 1..4 {
-      frame.put(column, row, "▚".repeat(10), Style { color: board.towel_color })
+      frame.put(column, row, "▚".repeat(10), on_backdrop(board.towel_color))
     }
 
-    frame.put(column + 3, 4, "│ │", Style { color: board.feet_style.background })
-    frame.put(column + 2, 5, "─┘ └─", Style { color: board.feet_style.background })
+    frame.put(column + 3, 4, "│ │", on_backdrop(board.feet_style.background))
+    frame.put(column + 2, 5, "─┘ └─", on_backdrop(board.feet_style.background))
   }
 }
+
+fn on_backdrop(color: Color) -> Style { Style { ..board.backdrop, color } }

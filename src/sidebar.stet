@@ -1,23 +1,31 @@
 // The column beside the board: how far the round has gone, and what the marks mean.
 import extra/term_ui as ui
-import extra/tui { Run, Style }
+import extra/tui { Color, Run, Style }
 import ./board { Picture }
 import ./round
 import ./sight { Visibility }
 
-pub const width = 26
+pub const width = 27
+
+// This shows on both white and black, which a theme's own yellow may not.
+const bar_color: Color = :numbered(136)
 
 pub fn show(heading: Str, moves_made: Int, picture: Picture) {
   ui.column(width: :fixed(width), () => {
-    ui.label(heading, style: Style { bold: true })
+    ui.label(" {heading}", style: Style { bold: true })
     ui.label("")
-    ui.label("{(round.turns - moves_made).with_noun("move", "moves")} until supper")
+    ui.label(" {(round.turns - moves_made).with_noun("move", "moves")} until supper")
     ui.styled_text([
-      Run { text: "■".repeat(round.turns - moves_made), style: Style { color: :yellow } },
+      Run { text: " {"■".repeat(round.turns - moves_made)}", style: Style { color: bar_color } },
       Run { text: "·".repeat(moves_made), style: Style { dim: true } },
     ])
 
-    ui.label("")
+    show_legend(picture)
+  })
+}
+
+fn show_legend(picture: Picture) {
+  ui.column(padding: (0, 1), style: board.backdrop, () => {
     ground_entry(:plain, "in plain sight")
     ground_entry(:feet, "only feet show")
     ground_entry(:hidden, "out of sight")
@@ -30,7 +38,7 @@ pub fn show(heading: Str, moves_made: Int, picture: Picture) {
     if not picture.risky.is_empty() { entry(" ! ", board.risk_style, "one move from sight") }
     if not picture.shaded.is_empty() {
       entry("░░░", Style { color: board.shade_color }, "the kid could be here")
-      ui.label("    ({picture.shaded.size.with_noun("square", "squares")})", style: Style {
+      ui.label("     ({picture.shaded.size.with_noun("square", "squares")})", style: Style {
         dim: true,
       })
     }
@@ -42,5 +50,8 @@ fn ground_entry(visibility: Visibility, meaning: Str) {
 }
 
 fn entry(mark: Str, style: Style, meaning: Str) {
-  ui.styled_text([Run { text: mark, style }, Run { text: " {meaning}" }], wraps: false)
+  ui.styled_text(
+    [Run { text: " " }, Run { text: mark, style }, Run { text: " {meaning}" }],
+    wraps: false,
+  )
 }

@@ -1,7 +1,7 @@
 // What the screen shows, and what each key does.
 import random { Rng }
 import extra/term_ui as ui
-import extra/tui { Key, Run, Style }
+import extra/tui { Color, Key, Run, Style }
 import ./app { App, Side }
 import ./board { Picture }
 import ./grid { Direction }
@@ -21,6 +21,9 @@ const replay_pace = 400ms
 
 const min_columns = 80
 const min_rows = 24
+
+// This shows on both white and black, which a theme's own cyan may not.
+const key_color: Color = :numbered(30)
 
 // What's on the screen during a round.
 data Page {
@@ -106,7 +109,7 @@ fn show_page(take page: Page, shows_shading: Bool) {
   if not shows_shading { page.picture.shaded = Set() }
 
   ui.label(" Feet Beneath the Sheets", style: Style { bold: true })
-  ui.row(gap: 2, () => {
+  ui.row(gap: 1, () => {
     ui.canvas(:fixed(board.width), :fixed(board.height), (edit frame) => {
       board.draw(edit frame, page.picture)
     })
@@ -125,7 +128,7 @@ fn show_page(take page: Page, shows_shading: Bool) {
 fn show_keys(keys: [(Text, Text)]) {
   var runs = List<Run>()
   for (key, action) in keys {
-    runs.push(Run { text: " {key}", style: Style { color: :cyan, bold: true } })
+    runs.push(Run { text: " {key}", style: Style { color: key_color, bold: true } })
     runs.push(Run { text: " {action} ", style: Style { dim: true } })
   }
 

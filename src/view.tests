@@ -613,7 +613,7 @@ test "nothing is faint on any screen, whether the terminal is light or dark" {
   var player = Player.new(u64(seed)), rng = random.new(seed), replays = 0
   var faint = faint_glyphs(player.frame(), theme)
   _ = player.press(if seed == 0 { "1" } else { "2" })
-  for _ in 0..150 {
+  for _ in 0..300 {
     faint.add_all(faint_glyphs(player.frame(), theme))
     if player.state.stage is :replay(_, _) { replays += 1 }
     _ = (player.press(Input.all[rng.below(Input.all.size)].keys), player.wait(1s))
