@@ -7,10 +7,12 @@ None.
 1. The child is always on one real square, and gets there by legal steps, each confirmed on its own turn and never into plain sight. An aim isn't a step. The replay shows that very route.
 2. A square is shaded exactly when the child could be there, given everything seen so far.
 3. Sheets hide everything, and towels show feet without saying whose.
-4. Nobody peeks. The computer seeker knows only what was seen, and a player who seeks is shown all of that and no more. Where the hider is aiming never changes the computer's move, or the luck of a seed.
+4. Nobody peeks, on any level. The computer seeker knows only what was seen, and a player who seeks is shown all of that and no more. Where the hider is aiming never changes the computer's move, or the luck of a seed.
 5. A turn moves one searcher one square, or one piece of washing one peg. Washing never overlaps or leaves its line.
 6. The child is found exactly when it's in plain sight, and the round ends then or after 20 turns.
-7. No legal move would put more shaded squares in plain sight than the computer's 20th does.
+7. No legal move would put more shaded squares in plain sight than the computer's 20th does, on any level.
+8. A tip is always a legal move, step or spot. A seeker's tip depends only on what's been seen, never on where the child really is.
+9. Asking for a tip never changes the luck. The same moves give the same round, with tips or without.
 
 ## Other rules
 - A find takes plain sight, so feet aren't enough. The hider wins by lasting through the seeker's 20th move.
@@ -24,11 +26,20 @@ None.
 - The child starts anywhere out of plain sight, and can never step into it.
 - The dog starts anywhere, and may share a square with anyone. Two lots of feet on one square look like one.
 - The hider, player or computer, sees the whole yard, including the dog.
-- Against the computer, a child who never moves is found in at least three rounds out of four, on any square. The computer's own hider lasts in at least one round out of four.
+- A level changes only how well the computer plays and the number of tips. The deal is the same on all three, including where the dog and the computer's child start.
+- On Hard, a seed and the same moves give the round that they gave before there were levels.
+- On Hard, a child who never moves is found in at least three rounds out of four, on any square. Hard's own hider lasts against it in at least one round out of four.
+- The plain seeker puts the most shaded squares in plain sight, and breaks ties at random. The plain hider starts and steps at random, and avoids `!` whenever it can. On the first rounds of seeds 1 to 200, each wins at least 130 on Easy, and 80 to 110 on Medium.
+- On those rounds, keeping still in either top corner wins fewer than the plain hider does, on every level. On Easy, a seeker who follows every tip wins more than the plain seeker.
+- A tip is what Hard would do in the player's place. A hider's tip avoids `!` whenever it can, and a seeker's 20th uncovers the most shaded squares.
+- A tip is paid for when it's first given in a turn, and choosing a spot is a turn. The screen calls it a tip until the player picks, aims, moves or presses Esc.
+- A tip that's asked for while the computer is about to play is given once it has played. The request lapses, at no cost, if the round ends first, or if the player picks, aims, moves or presses Esc. A seeker's Enter on an aimed move counts as moving, even if the move is then held or blocked. An Enter that does nothing leaves the request standing.
+- With no tips left, `t` says so at once, even while the computer is about to play.
+- The tally counts a round once, when it ends, with or without tips. It lasts until the program quits.
 - An aim that's set while Mum and Dad are thinking is drawn at once, and the prompt judges it after their move. Until it's confirmed, the child is found or missed on its old square.
 - The shading starts on. It assumes nothing about how the child or the dog likes to move.
 - A `!` or a route's arrow moves to an upper corner of its square when the middle is taken.
 - A preview shows the new sightlines, but not who is in them.
-- A seed fixes each round's yard, whichever side is played and however the earlier rounds went. The same moves then meet the same luck.
+- A seed fixes each round's yard, whichever side and level is played, however the earlier rounds went and however often the title is visited. On one level, the same moves then meet the same luck.
 - Every screen is readable on a white background and on a black one. The title's banner and the legend are drawn on black, whatever the terminal's own colors.
 - In a window under 80 by 24, the game waits and only quitting works.
