@@ -1,4 +1,5 @@
 import ./board { Picture }
+import ./round
 import ./seeker
 import ./sight { Placing }
 import ./yard { Yard }
@@ -54,4 +55,32 @@ test "each round of a seed is new, and starts the same whatever was played befor
   untouched.start(side)
   expect played.opening() == untouched.opening()
   expect not yards.has(played.opening().0.yard)
+}
+
+// Returns every move and step of the round that's being played.
+fn App.history(self) -> Text {
+  played = match @stage {
+    :seeking(game) => game.round
+    :hiding(game) => game.round
+    else => panic("a round is being played")
+  }
+
+  "{played.known.looks.map(look => look.event)} {played.route}"
+}
+
+// The checksums were recorded before there were levels.
+test "the first two rounds of the seeds 1 to 20 go as they always have" {
+  set_time_limit(120s)
+  (side, recorded) = each((Side.seeker, 767805143), (Side.hider, 956905063))
+  var checksum = 0
+  for seed in 1..=20 {
+    var state = App.new(u64(seed))
+    for _ in 0..2 {
+      state.start(side)
+      state.play(round.turns)
+      for byte in state.history().bytes { checksum = (257 * checksum + byte) % 1_000_000_007 }
+    }
+  }
+
+  expect checksum == recorded
 }
