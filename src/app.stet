@@ -1,6 +1,7 @@
 // The whole state of the program, and how one stage leads to the next. It knows nothing about keys.
 import random { Rng }
 import ./hiding { Choosing, Hiding }
+import ./level { Level }
 import ./replay { Replay }
 import ./seeking { Seeking }
 
@@ -19,6 +20,9 @@ pub type Stage =
 
 pub type App {
   pub stage: Stage = :menu,
+
+  // This is changed only on the title screen, so it's also the level of the round or the replay.
+  pub level: Level = :medium,
   pub shows_shading: Bool = true,
   pub shows_rules: Bool = false,
 
@@ -34,8 +38,8 @@ pub fn App.start(edit self, side: Side) {
   @rng = random.stream(@seed, @rounds_started)
   @rounds_started += 1
   @stage = match side {
-    :seeker => :seeking(Seeking.new(edit @rng))
-    :hider => :choosing(Choosing.new(edit @rng))
+    :seeker => :seeking(Seeking.new(@level, edit @rng))
+    :hider => :choosing(Choosing.new(@level, edit @rng))
   }
 }
 

@@ -11,7 +11,7 @@ fn App.play(edit self, turns: Int) {
   for _ in 0..turns {
     match edit @stage {
       :seeking(game) => {
-        move = seeker.choose_move(game.round.known, edit player)
+        move = seeker.choose_move(game.round.known, :hard, edit player)
         game.select(move.mover)
         game.aim_at(move.direction)
         game.confirm(edit @rng)
@@ -38,19 +38,22 @@ fn App.opening(self) -> (Picture, Placing?, u64) {
 
 type Turns = Int where 0 <= it <= 3
 
-test "each round of a seed is new, and starts the same whatever was played before it" (
+test "each round of a seed is new, and starts the same on any level, whatever came before" (
   seed: u64,
-  earlier: [(Side, Turns); 2],
+  earlier: [(Side, Level, Turns); 2],
   side: Side,
+  level: Level,
 ) {
   var played = App.new(seed), untouched = App.new(seed), yards = List<Yard>()
-  for (earlier_side, turns) in earlier {
+  for (earlier_side, earlier_level, turns) in earlier {
+    played.level = earlier_level
     played.start(earlier_side)
     yards.push(played.opening().0.yard)
     played.play(turns)
     untouched.start(:seeker)
   }
 
+  played.level = level
   played.start(side)
   untouched.start(side)
   expect played.opening() == untouched.opening()
@@ -69,12 +72,13 @@ fn App.history(self) -> Text {
 }
 
 // The checksums were recorded before there were levels.
-test "the first two rounds of the seeds 1 to 20 go as they always have" {
+test "on Hard, the first two rounds of the seeds 1 to 20 go as they always have" {
   set_time_limit(120s)
   (side, recorded) = each((Side.seeker, 767805143), (Side.hider, 956905063))
   var checksum = 0
   for seed in 1..=20 {
     var state = App.new(u64(seed))
+    state.level = :hard
     for _ in 0..2 {
       state.start(side)
       state.play(round.turns)

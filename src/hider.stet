@@ -1,6 +1,7 @@
 // The computer as the child, and the dog. Like a player who hides, it can see the whole yard.
 import random { Rng }
 import ./grid { Square }
+import ./level { Level, lapses }
 import ./sight
 import ./yard { Yard }
 
@@ -10,6 +11,7 @@ const feet_cost = 20
 const way_out_worth = 7
 const max_whim = 16
 
+// The start is part of the deal, so it's the same on every level.
 pub fn choose_start(scene: Yard, edit rng: Rng) -> Square {
   claim sight.sight_in(scene).at(result) is not :plain
 
@@ -17,10 +19,22 @@ pub fn choose_start(scene: Yard, edit rng: Rng) -> Square {
 }
 
 // Requires that the child hasn't been found, so that it can at least keep still.
-pub fn choose_step(scene: Yard, from: Square, edit rng: Rng) -> Square {
+pub fn choose_step(scene: Yard, from: Square, level: Level, edit rng: Rng) -> Square {
   claim grid.is_step(from, result) and sight.sight_in(scene).at(result) is not :plain
 
-  safest(scene, from.steps(), edit rng) else panic("the child is out of sight where it stands")
+  step = if lapses(level.careless, edit rng) {
+    any_unseen(scene, from.steps(), edit rng)
+  } else {
+    safest(scene, from.steps(), edit rng)
+  }
+
+  step else panic("the child is out of sight where it stands")
+}
+
+// Returns none if all of the choices are in plain sight.
+fn any_unseen(scene: Yard, choices: [Square], edit rng: Rng) -> Square? {
+  view = sight.sight_in(scene)
+  rng.choice(choices.filter(square => view.at(square) is not :plain))
 }
 
 // Returns none if all of the choices are in plain sight.

@@ -4,7 +4,15 @@ test "the child backs away from a sheet that could slide" (seed: u32) {
   var rng = random.new(seed)
   scene = sketched(["SSS.SSS.tt", "SSSSSSSSS."], at(4, 0), at(0, 0))
   expect sight.at_risk(scene).at(at(4, 1)) and not sight.at_risk(scene).at(at(4, 2))
-  expect choose_step(scene, at(4, 1), edit rng) == at(4, 2)
+  expect choose_step(scene, at(4, 1), :hard, edit rng) == at(4, 2)
+}
+
+test "on a lower level it may not back away, but it never steps into plain sight" {
+  var rng = random.new(1)
+  level = each(Level.easy, Level.medium)
+  scene = sketched(["SSS.SSS.tt", "SSSSSSSSS."], at(4, 0), at(0, 0))
+  steps = List.filled_by(200, _ => choose_step(scene, at(4, 1), level, edit rng))
+  expect Set.of(steps) == Set.of([at(4, 1), at(4, 2), at(5, 1)])
 }
 
 test "the child starts where no first move can find it" (seed: u32) {

@@ -5,17 +5,18 @@ import ./board { Picture }
 import ./geometry
 import ./grid { Direction, Square }
 import ./hider
+import ./level { Level }
 import ./round { Round }
 import ./seeker
 import ./sight { Placing }
 import ./yard { Yard }
 
 // Before the round starts, the child can go anywhere.
-pub type Choosing { scene: Yard, spot: Square, dog: Square }
+pub type Choosing { scene: Yard, spot: Square, dog: Square, level: Level }
 
-pub fn Choosing.new(edit rng: Rng) -> Choosing {
+pub fn Choosing.new(level: Level, edit rng: Rng) -> Choosing {
   spot = Square { column: grid.columns / 2, row: 0 }
-  Choosing { scene: yard.deal(edit rng), spot, dog: hider.place_dog(edit rng) }
+  Choosing { scene: yard.deal(edit rng), spot, dog: hider.place_dog(edit rng), level }
 }
 
 pub fn Choosing.aim_at(edit self, direction: Direction) {
@@ -28,10 +29,11 @@ pub fn Choosing.confirm(self) -> Hiding? {
   claim if result is some(game) {
     game.round.route == [Placing { child: @spot, dog: @dog }]
       and game.round.known.latest().yard == @scene
+      and game.level == @level
   }
 
   started = Round.new(@scene, Placing { child: @spot, dog: @dog }) catch _ { return none }
-  Hiding { round: started }
+  Hiding { round: started, level: @level }
 }
 
 pub fn Choosing.picture(self) -> Picture {
@@ -50,7 +52,7 @@ pub fn Choosing.picture(self) -> Picture {
 pub fn Choosing.prompt(self) -> Text { "Hide here? {verdict(@scene, @spot)}" }
 
 // With no aim, the child keeps still.
-pub type Hiding { pub readonly round: Round, aim: Direction? = none }
+pub type Hiding { pub readonly round: Round, level: Level, aim: Direction? = none }
   claim if @aim is some(direction) { @round.placing().child.toward(direction) is not none }
 
 // The player may aim while the computer is thinking. Aiming back the other way returns to the
@@ -120,15 +122,15 @@ pub fn Hiding.play_computer(edit self, edit rng: Rng) {
   claim @round.placing() == (old self).round.placing() and @aim == old @aim
 
   if @round.phase() is not :seeker_to_move { return }
-  @round.seek(seeker.choose_move(@round.known, edit rng)) catch _ {
+  @round.seek(seeker.choose_move(@round.known, @level, edit rng)) catch _ {
     panic("the computer moves legally")
   }
 }
 
-// The computer doesn't peek. Given the same luck, it makes the same move in any two rounds that
-// have looked alike, wherever the child and the dog are, and wherever the player is aiming.
+// The computer doesn't peek. Given the same level and luck, it makes the same move in any two
+// rounds that have looked alike, wherever the child and the dog are, and wherever the player aims.
 pub fn computer_does_not_peek(take a: Hiding, take b: Hiding, luck: Rng) -> ProofOnly<Bool> {
-  proved require identical(a.round.known, b.round.known)
+  proved require identical(a.round.known, b.round.known), a.level == b.level
   claim result
 
   var luck_a = luck, luck_b = luck

@@ -1,8 +1,8 @@
 import ./sketches { at, sketched }
 import ./knowledge
 
-fn choosing(spot: Square) -> Choosing {
-  Choosing { scene: sketched(["SSS.SSS.tt"], at(4, 0), at(0, 0)), spot, dog: at(9, 5) }
+fn choosing(spot: Square, level: Level = :hard) -> Choosing {
+  Choosing { scene: sketched(["SSS.SSS.tt"], at(4, 0), at(0, 0)), spot, dog: at(9, 5), level }
 }
 
 // Starts a round with the child on this spot, and has the seeker slide the towel.
@@ -54,7 +54,8 @@ test "the child can aim while the computer is thinking, but not step" {
 
 test "a child who stays off the marked squares isn't found by the next move" {
   var rng = random.new(each(0..5))
-  var game = Choosing.new(edit rng).confirm() else panic("the top row starts out of sight")
+  var game =
+    Choosing.new(each(Level.all), edit rng).confirm() else panic("the top row starts out of sight")
   while not game.round.is_over() {
     was_marked = game.picture().risky.has(game.round.placing().child)
     game.play_computer(edit rng)
@@ -64,6 +65,7 @@ test "a child who stays off the marked squares isn't found by the next move" {
 }
 
 test "the computer makes one and the same move, wherever the child is out of sight" {
+  (level, seed) = (each(Level.all), each(1..=4))
   first = choosing(at(9, 4))
   view = sight.sight_in(first.scene)
   hidden = grid.squares().filter(square => view.at(square) is :hidden)
@@ -72,7 +74,8 @@ test "the computer makes one and the same move, wherever the child is out of sig
   expect hidden.count(square => first.picture().risky.has(square)) > 5
   var events = List<knowledge.Event>()
   for spot in hidden {
-    var game = choosing(spot).confirm() else panic("the spot is hidden"), rng = random.new(1)
+    var game = choosing(spot, level).confirm() else panic("the spot is hidden")
+    var rng = random.new(seed)
     game.play_computer(edit rng)
     events.push_unique(game.round.known.latest().event)
   }
@@ -94,7 +97,7 @@ test "the dog wanders whether the child steps or keeps still" {
 
 test "each round has a new wash, and the dog starts anywhere" {
   var rng = random.new(1)
-  starts = List.filled_by(600, _ => Choosing.new(edit rng))
+  starts = List.filled_by(600, _ => Choosing.new(:hard, edit rng))
   expect Set.of(starts.map(start => start.dog)).size == 60
   expect starts[0].scene != starts[1].scene
   for start in starts[..5] {
@@ -113,5 +116,5 @@ test "the prompt says truly what would show, and whether one move could find the
     (at(0, 5), "You're out of sight, and no one move can find you."),
   )
 
-  expect Choosing { scene, spot, dog: at(9, 5) }.prompt() == "Hide here? {warning}"
+  expect Choosing { scene, spot, dog: at(9, 5), level: :hard }.prompt() == "Hide here? {warning}"
 }

@@ -13,7 +13,7 @@ const paragraphs: List<Text> = [
 
 pub fn show() {
   ui.canvas(height: :fixed(8), (edit frame) => draw_banner(edit frame))
-  ui.column(height: :fixed(13), gap: 1, padding: (4, 0), () => {
+  ui.column(gap: 1, padding: (4, 0), () => {
     for paragraph in paragraphs { ui.text(paragraph) }
   })
 }

@@ -3,10 +3,12 @@
 //
 // It spreads its hunches over the shaded squares, and picks the move that uncovers the most of
 // them, now and with the best move after the child's step. Its last move goes by the shading alone.
+// Below Hard it has lapses, but never on that last move.
 import random { Rng }
 import ./geometry
 import ./grid { Grid, Square }
 import ./knowledge { Knowledge }
+import ./level { Level, lapses }
 import ./round
 import ./sight { Placing, Sight }
 import ./yard { Move, Yard }
@@ -55,15 +57,25 @@ pub spec fn uncovers_the_most(known: Knowledge, move: Move) -> Bool {
   }
 }
 
-pub fn choose_move(known: Knowledge, edit rng: Rng) -> Move {
+pub fn choose_move(known: Knowledge, level: Level, edit rng: Rng) -> Move {
   claim yard.is_legal(known.latest().yard, result)
   claim if known.looks.size / 2 == 19 { uncovers_the_most(known, result) }
 
   if known.looks.size / 2 == round.turns - 1 { return last_move(known) }
+  options = known.latest().yard.options()
+  if lapses(level.aimless, edit rng) { return options[rng.below(options.size)].0 }
+
+  is_shortsighted = lapses(level.shortsighted, edit rng)
   suspicion = suspicion_from(known)
   var rated = List<(Move, F64)>()
-  for (move, after) in known.latest().yard.options() {
-    rated.push((move, worth_of(after, suspicion) + max_whim * rng.float()))
+  for (move, after) in options {
+    worth = if is_shortsighted {
+      worth_now(after, suspicion.still)
+    } else {
+      worth_of(after, suspicion)
+    }
+
+    rated.push((move, worth + max_whim * rng.float()))
   }
 
   best = rated.max_by(option => option.1) else panic("some washing can always slide")
@@ -143,11 +155,19 @@ fn worth_of(scene: Yard, suspicion: Suspicion) -> F64 {
     best_next = max(best_next, uncovered(sight.sight_in(next), later))
   }
 
+  uncovered(view, hunches) + next_turn_worth * best_next - cost_of_distance(scene, hunches)
+}
+
+fn worth_now(scene: Yard, hunches: Hunches) -> F64 {
+  uncovered(sight.sight_in(scene), hunches) - cost_of_distance(scene, hunches)
+}
+
+fn cost_of_distance(scene: Yard, hunches: Hunches) -> F64 {
   steps_away = squares.sum(square => {
     hunches.at(square) * F64(min(scene.mum.distance(square), scene.dad.distance(square)))
   })
 
-  uncovered(view, hunches) + next_turn_worth * best_next - cost_per_step_away * steps_away
+  cost_per_step_away * steps_away
 }
 
 fn uncovered(view: Sight, hunches: Hunches) -> F64 {

@@ -6,7 +6,7 @@ import ./yard { Mover }
 
 type Habit = keeps_still | roams | careful
 
-// Plays the computer seeker against a child with this habit, to the end of the round.
+// Plays Hard against a child with this habit, to the end of the round.
 // It starts on `spot`, or else where the computer would hide.
 fn played(seed: Int, habit: Habit, spot: Square? = none) -> Round {
   var rng = random.new(seed)
@@ -15,7 +15,7 @@ fn played(seed: Int, habit: Habit, spot: Square? = none) -> Round {
   placing = Placing { child: hidden_at, dog: hider.place_dog(edit rng) }
   var game = Round.new(start, placing)
   loop {
-    game.seek(choose_move(game.known, edit rng))
+    game.seek(choose_move(game.known, :hard, edit rng))
     if game.is_over() { return game }
 
     Placing { child, dog } = game.placing()
@@ -24,7 +24,7 @@ fn played(seed: Int, habit: Habit, spot: Square? = none) -> Round {
     to = match habit {
       :keeps_still => child
       :roams => unseen[rng.below(unseen.size)]
-      :careful => hider.choose_step(look.yard, child, edit rng)
+      :careful => hider.choose_step(look.yard, child, :hard, edit rng)
     }
 
     game.step(Placing { child: to, dog: hider.wander(dog, edit rng) })
@@ -57,16 +57,17 @@ test "it whisks a towel aside when the feet must be the child's" {
   scene = sketched(["SSS.tt.SSS", "SSSSSSSSS."], at(4, 0), at(0, 0))
   var game = Round.new(scene, Placing { child: at(5, 1), dog: at(2, 0) })
   expect game.known.shading() == Set.of([at(5, 1)])
-  game.seek(choose_move(game.known, edit rng))
+  game.seek(choose_move(game.known, :hard, edit rng))
   expect game.phase() is :found
 }
 
 test "it makes the same move wherever the unseen child really is" {
   var dealer = random.new(each(0..3))
+  level = each(Level.all)
   scene = yard.deal(edit dealer)
   moves = [at(0, 0), at(9, 0), at(5, 1)].map(child => {
     var rng = random.new(7)
-    choose_move(Round.new(scene, Placing { child, dog: at(4, 0) }).known, edit rng)
+    choose_move(Round.new(scene, Placing { child, dog: at(4, 0) }).known, level, edit rng)
   })
 
   expect moves[0] == moves[1] and moves[0] == moves[2]
@@ -120,7 +121,7 @@ test "its 20th move uncovers three shaded squares, where moving Mum left would" 
   var rng = random.new(each(0..5))
   game = at_the_last_move()
   expect shaded_in_sight(game, Move { mover: :searcher(:mum), direction: :left }) == 3
-  expect shaded_in_sight(game, choose_move(game.known, edit rng)) == 3
+  expect shaded_in_sight(game, choose_move(game.known, each(Level.all), edit rng)) == 3
 }
 
 // Returns a round at its 20th move, after aimless moves. Returns none if one found the child.
@@ -145,7 +146,10 @@ test "no move would uncover more shaded squares than its 20th, even if just one 
     var rng = random.new(seed)
     game = after_aimless_moves(edit rng) else continue
     counts = game.known.latest().yard.options().map(option => shaded_in_sight(game, option.0))
-    expect counts.max() == shaded_in_sight(game, choose_move(game.known, edit rng))
+    for level in Level.all {
+      expect counts.max() == shaded_in_sight(game, choose_move(game.known, level, edit rng))
+    }
+
     if counts.filter(count => count >= 3) == [3] { lone_threes += 1 }
   }
 

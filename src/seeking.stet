@@ -6,23 +6,26 @@ import ./geometry { visibility }
 import ./grid { Direction, Square }
 import ./hider
 import ./knowledge { Knowledge }
+import ./level { Level }
 import ./round { Round }
 import ./sight { Placing }
 import ./yard { Blocked, Move, Mover, Yard }
 
 pub type Seeking {
   pub readonly round: Round,
+  level: Level,
   pub readonly selected: Mover = :searcher(:mum),
   pub readonly aim: Direction? = none,
 }
 
-pub fn Seeking.new(edit rng: Rng) -> Seeking {
+pub fn Seeking.new(level: Level, edit rng: Rng) -> Seeking {
   scene = yard.deal(edit rng)
   placing = Placing { child: hider.choose_start(scene, edit rng), dog: hider.place_dog(edit rng) }
-  Seeking.of(Round.new(scene, placing) catch _ { panic("the computer hides out of sight") })
+  started = Round.new(scene, placing) catch _ { panic("the computer hides out of sight") }
+  Seeking.of(started, level)
 }
 
-pub fn Seeking.of(started: Round) -> Seeking { Seeking { round: started } }
+pub fn Seeking.of(started: Round, level: Level) -> Seeking { Seeking { round: started, level } }
 
 pub fn Seeking.movers(self) -> List<Mover> { @round.known.latest().yard.movers() }
 
@@ -87,8 +90,9 @@ pub fn Seeking.play_computer(edit self, edit rng: Rng) {
   spec was = old @round
   claim if was.phase() is :hider_to_step {
     round.records(was, :hider_stepped, @round)
-      and any hider.choose_step(scene, from, _) returned to {
+      and any hider.choose_step(scene, from, level, _) returned to {
         scene == was.known.latest().yard
+          and level == old @level
           and from == was.placing().child
           and to == @round.placing().child
       }
@@ -101,7 +105,7 @@ pub fn Seeking.play_computer(edit self, edit rng: Rng) {
 
   if @round.phase() is not :hider_to_step { return }
   from = @round.placing()
-  child = hider.choose_step(@round.known.latest().yard, from.child, edit rng)
+  child = hider.choose_step(@round.known.latest().yard, from.child, @level, edit rng)
   @round.step(Placing { child, dog: hider.wander(from.dog, edit rng) }) catch _ {
     panic("the computer steps legally")
   }

@@ -2,7 +2,7 @@ import ./sketches { at, sketched }
 
 fn seeking_for(child: Square) -> Seeking {
   scene = sketched(["SSS.SSS.tt"], at(4, 0), at(0, 0))
-  Seeking { round: Round.new(scene, Placing { child, dog: at(9, 5) }) }
+  Seeking.of(Round.new(scene, Placing { child, dog: at(9, 5) }), :hard)
 }
 
 test "a preview shows the move without making it, and doesn't give the child away" {
@@ -48,7 +48,7 @@ test "a hurried move stays aimed if the step changes what's seen, until it's con
   var rng = random.new(1), outcomes = Set<Bool>()
   for _ in 0..30 {
     scene = sketched(["SSS.SSS.tt"], at(4, 0), at(0, 0))
-    var game = Seeking.of(Round.new(scene, Placing { child: at(9, 4), dog: at(2, 0) }))
+    var game = Seeking.of(Round.new(scene, Placing { child: at(9, 4), dog: at(2, 0) }), :hard)
     for _ in 0..2 {
       game.aim_at(:right)
       game.confirm(edit rng)
@@ -77,7 +77,7 @@ test "the child backs out of danger and the dog wanders, whether or not the play
   waits = each(true, false)
   for _ in 0..30 {
     scene = sketched(["SSS.SSS.tt", "SSSSSSSSS."], at(4, 0), at(0, 0))
-    var game = Seeking.of(Round.new(scene, Placing { child: at(4, 1), dog: at(9, 5) }))
+    var game = Seeking.of(Round.new(scene, Placing { child: at(4, 1), dog: at(9, 5) }), :hard)
     game.select(:piece(2))
     game.aim_at(:left)
     game.confirm(edit rng)
@@ -93,7 +93,7 @@ test "the child backs out of danger and the dog wanders, whether or not the play
 test "the child starts somewhere safe but not always the same, and the dog starts anywhere" {
   var rng = random.new(1), children = Set<Square>(), dogs = Set<Square>()
   for _ in 0..400 {
-    started = Seeking.new(edit rng).round
+    started = Seeking.new(:hard, edit rng).round
     expect not sight.at_risk(started.known.latest().yard).at(started.placing().child)
     children.add(started.placing().child)
     dogs.add(started.placing().dog)

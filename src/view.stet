@@ -6,6 +6,7 @@ import ./app { App, Side }
 import ./board { Picture }
 import ./grid { Direction }
 import ./hiding { Choosing, Hiding }
+import ./level { Level }
 import ./replay { Replay }
 import ./rules
 import ./seeking { Seeking }
@@ -59,20 +60,20 @@ fn show_stage(edit state: App) {
   match edit state.stage {
     :menu => return show_menu(edit state)
     :seeking(game) => {
-      show_page(seeking_page(game), state.shows_shading)
+      show_page(seeking_page(game), state.level, state.shows_shading)
       handle_seeking(edit game, edit state.rng)
     }
     :choosing(start) => {
-      show_page(choosing_page(start), state.shows_shading)
+      show_page(choosing_page(start), state.level, state.shows_shading)
       if pressed_arrow() is some(direction) { start.aim_at(direction) }
       if is_confirm_pressed() and start.confirm() is some(game) { state.stage = :hiding(game) }
     }
     :hiding(game) => {
-      show_page(hiding_page(game), state.shows_shading)
+      show_page(hiding_page(game), state.level, state.shows_shading)
       handle_hiding(edit game, edit state.rng)
     }
     :replay(ended, side) => {
-      show_page(replay_page(ended, side), state.shows_shading)
+      show_page(replay_page(ended, side), state.level, state.shows_shading)
       handle_replay(edit ended)
       if pressed_rematch(side) is some(next_side) { state.start(next_side) }
     }
@@ -85,14 +86,34 @@ fn show_stage(edit state: App) {
 
 fn show_menu(edit state: App) {
   rules.show()
-  ui.label("")
+  ui.column(padding: (4, 1), () => show_levels(state.level))
   ui.row(padding: (3, 0), () => show_keys([
+    ("← →", "level"),
     ("1", "play the seeker"),
     ("2", "play the hider"),
     ("q", "quit"),
   ]))
+  if ui.is_pressed(:left) { state.level = state.level.easier() }
+  if ui.is_pressed(:right) { state.level = state.level.harder() }
   if ui.is_pressed(:char('1')) { state.start(:seeker) }
   if ui.is_pressed(:char('2')) { state.start(:hider) }
+}
+
+// The chosen level has the same marks as picked washing, so it shows without color too.
+fn show_levels(chosen: Level) {
+  var runs: List<Run> = [Run { text: "Level:" }]
+  for level in Level.all {
+    runs.push(Run { text: " " })
+    runs.push(
+      if level == chosen {
+        Run { text: "‹{level.title}›", style: Style { bold: true, reverse: true } }
+      } else {
+        Run { text: " {level.title} " }
+      }
+    )
+  }
+
+  ui.styled_text(runs, wraps: false)
 }
 
 // The round waits while these are shown, since its timers aren't drawn.
@@ -105,10 +126,15 @@ fn show_rules(edit state: App) {
   }
 }
 
-fn show_page(take page: Page, shows_shading: Bool) {
+fn show_page(take page: Page, level: Level, shows_shading: Bool) {
   if not shows_shading { page.picture.shaded = Set() }
 
-  ui.label(" Feet Beneath the Sheets", style: Style { bold: true })
+  ui.row(() => {
+    ui.label(" Feet Beneath the Sheets", style: Style { bold: true })
+    ui.spacer()
+    ui.label(" Level: {level.title}", width: :fixed(sidebar.width))
+  })
+
   ui.row(gap: 1, () => {
     ui.canvas(:fixed(board.width), :fixed(board.height), (edit frame) => {
       board.draw(edit frame, page.picture)

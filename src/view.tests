@@ -14,8 +14,21 @@ const escape = "\x1b[27u"
 // The program on a screen with no terminal.
 type Player { state: App, session: ui.Session }
 
-fn Player.new(seed: u64) -> Player {
+fn Player.launched(seed: u64) -> Player {
   Player { state: App.new(seed), session: ui.Session.new((80, 24)) }
+}
+
+table keys_to_choose(level: Level) -> Str {
+  :easy   => left
+  :medium => ""
+  :hard   => right
+}
+
+// Returns a player who has chosen this level, and is still on the title screen.
+fn Player.new(seed: u64, level: Level = :hard) -> Player {
+  var player = Player.launched(seed)
+  _ = player.press(keys_to_choose(level))
+  player
 }
 
 fn Player.frame(edit self) -> tui.Frame {
@@ -35,8 +48,8 @@ fn Player.wait(edit self, time: Duration) -> Text {
   @screen()
 }
 
-fn Player.seeking(seed: u64) -> Player {
-  var player = Player.new(seed)
+fn Player.seeking(seed: u64, level: Level = :hard) -> Player {
+  var player = Player.new(seed, level)
   _ = player.press("1")
   player
 }
@@ -45,6 +58,62 @@ test "the title screen has all of the rules, and offers both sides" {
   screen = Player.new(1).screen()
   expect screen.contains("Feet Beneath the Sheets") and screen.contains("until supper.")
   expect screen.contains("1 play the seeker  2 play the hider")
+}
+
+test "the level starts on Medium, and the arrows change it, stopping at each end" {
+  var player = Player.launched(7)
+  expect player.screen().contains("Level:  Easy  ‹Medium›  Hard")
+    and player.screen().contains("← → level")
+  expect player.press(right.repeat(2)).contains("Level:  Easy   Medium  ‹Hard›")
+  expect player.press(left).contains("‹Medium›")
+  expect player.press(left.repeat(2)).contains("Level: ‹Easy›  Medium   Hard")
+  expect player.press(right).contains("‹Medium›")
+}
+
+test "each level deals the same yard, and nothing in a round changes the level" {
+  level = each(Level.all)
+  var player = Player.seeking(7, level)
+  start = Screen.new(player.screen())
+  expect start.squares_with("Mum") == [at(2, 5)] and start.squares_with("Dad") == [at(7, 5)]
+  expect player.state.stage is :seeking(game)
+    and Player.seeking(7).state.stage is :seeking(on_hard)
+    and game.picture() == on_hard.picture()
+
+  before = player.screen()
+  expect before.contains("Level: {level.title}")
+  expect player.press("?{each(left, right)}\r") == before and player.press("0") == before
+  expect player.press("{left}{left}{right}").contains("Level: {level.title}")
+}
+
+// Has a player who's choosing a spot hide there, and keep still to the end. Returns the screen
+// after each of the computer's moves.
+fn Player.keep_still(edit self) -> List<Text> {
+  var screens = List<Text>()
+  while @state.stage is not :replay(_, _) {
+    _ = @press("\r")
+    screens.push(@wait(computer_pause))
+  }
+
+  screens
+}
+
+test "on Hard, seed 7 finds a child on the spot that's offered in 13 moves" {
+  var player = Player.new(7, :hard)
+  _ = player.press("2")
+  screens = player.keep_still()
+  expect screens[0].contains("Sheet M slid left.") and screens[1].contains("Sheet K slid right.")
+  expect screens[2].contains("Mum went right.")
+  expect player.screen().contains("Mum and Dad found you in 13 moves. You lose.")
+}
+
+test "the hider's pages and the replay show the level, and r and x keep it" {
+  level = each(Level.all)
+  var player = Player.new(7, level)
+  var screens: List<Text> = [player.press("2")]
+  screens.append(player.keep_still())
+  for keys in [left, right, each("r", "x")] { screens.push(player.press(keys)) }
+  expect screens.all(screen => screen.contains("Level: {level.title}"))
+  expect player.state.stage is not :replay(_, _)
 }
 
 test "the hider picks a spot, and steps after the computer has moved" {
@@ -254,7 +323,7 @@ test "the seeker's whole screen is the same wherever the unseen child and dog ar
   // The top row is further from the searchers than they can see, even after one move.
   histories = [(at(0, 0), at(9, 0)), (at(7, 0), at(2, 0))].map(((child, dog)) => {
     var player = Player.new(1)
-    player.state.stage = :seeking(Seeking.of(Round.new(scene, Placing { child, dog })))
+    player.state.stage = :seeking(Seeking.of(Round.new(scene, Placing { child, dog }), :hard))
     var frames = List<List<List<Run>>>()
     for keys in ["", "a{right}", "s", "s", "2\x1b[A", left, "\r"] {
       player.session.send_keys(keys)
@@ -290,7 +359,7 @@ fn looks_along(child: [Square], dog: [Square]) -> List<Round> {
 // Returns the frames that a seeker sees as they pick, aim and wait for the step.
 fn frames_at(game: Round) -> List<List<List<Run>>> {
   var player = Player.new(1), frames = List<List<List<Run>>>()
-  player.state.stage = :seeking(Seeking.of(game))
+  player.state.stage = :seeking(Seeking.of(game, :hard))
   for keys in ["", left, "\x1b[B", "a", right, "h{left}", "h{right}", "s", "?", "?"] {
     player.session.send_keys(keys)
     frames.push(player.frame().runs())
@@ -337,7 +406,7 @@ test "through whole rounds, the shading is just what a seeker could work out fro
   var players = List.filled_by(9, seed => Player.seeking(u64(seed)))
 
   // Two lots of feet are rare, so one round starts with them.
-  players[8].state.stage = :seeking(Seeking.of(looks_along([at(4, 1)], [at(8, 1)])[0]))
+  players[8].state.stage = :seeking(Seeking.of(looks_along([at(4, 1)], [at(8, 1)])[0], :hard))
   for seed, edit player in players {
     var rng = random.new(seed), reasoner = Reasoner.new()
     for _ in 0..2 * round.turns {
@@ -353,7 +422,7 @@ test "through whole rounds, the shading is just what a seeker could work out fro
         _ = player.wait(computer_pause)
         reasoner.allow_a_step()
       } else {
-        move = seeker.choose_move(game.round.known, edit rng)
+        move = seeker.choose_move(game.round.known, :hard, edit rng)
         _ = player.press("{board.label(move.mover)}{arrow_keys(move.direction)}\r")
       }
     }
@@ -443,7 +512,7 @@ table Input   | keys: Str {
 test "whatever is typed, nothing panics or is cut off" {
   set_time_limit(120s)
   seed = each(0..4)
-  var player = Player.new(u64(seed)), rng = random.new(seed), replays = 0
+  var player = Player.new(u64(seed), each(Level.all)), rng = random.new(seed), replays = 0
   _ = player.press(if seed % 2 == 0 { "1" } else { "2" })
   for _ in 0..300 {
     _ = player.press(Input.all[rng.below(Input.all.size)].keys)
@@ -497,7 +566,7 @@ fn Player.looks(self) -> Int {
 test "a key or a wait that doesn't move the round on leaves the luck as it was" {
   set_time_limit(120s)
   seed = each(0..4)
-  var player = Player.new(u64(seed)), rng = random.new(seed)
+  var player = Player.new(u64(seed), each(Level.all)), rng = random.new(seed)
   _ = player.press(if seed % 2 == 0 { "1" } else { "2" })
   for _ in 0..300 {
     (looks, luck) = (player.looks(), player.state.rng.stand_in())

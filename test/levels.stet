@@ -1,0 +1,91 @@
+// levels [TRIES]
+//
+// Measures each level on the first rounds of the seeds 1 to 200, and fails if one is too hard or
+// too easy. A plain player's luck sways its wins, so it has several tries, and each has to pass.
+// README.md's figures are from this:
+//
+//     stet build test/levels.stet -o tmp/levels && tmp/levels
+import cli
+import cores
+import random { Rng }
+import /src/grid { Square }
+import /src/level { Level }
+import ./players
+
+// Measures each level.
+data Options {
+  tries: Size = 5,  // how often each plain player plays the 200 rounds
+}
+
+Options is cli.Cli { tries as "TRIES" }
+
+const seeds = 200
+
+// Returns the number of wins in each try.
+fn wins(tries: Size, is_win: fn(u64, edit Rng) -> Bool) -> List<Int> {
+  cores.map(List.filled_by(tries, index => index), index => {
+    var dice = random.stream(0, index), total = 0
+    for seed in 1..=seeds {
+      if is_win(u64(seed), edit dice) { total += 1 }
+    }
+
+    total
+  })
+}
+
+fn is_in_range(level: Level, won: Int) -> Bool {
+  match level {
+    :easy => won >= 130
+    :medium => 80 <= won <= 110
+    :hard => true
+  }
+}
+
+// Prints a level's figures, and returns what's wrong with them.
+fn measure(level: Level, tries: Size) -> List<Text> {
+  seeking = wins(tries, (seed, edit dice) => {
+    players.plain_seeker(seed, level, edit dice).phase() is :found
+  })
+
+  hiding = wins(tries, (seed, edit dice) => {
+    players.plain_hider(seed, level, edit dice)?.phase() == :stayed_hidden
+  })
+
+  corners = [Square { column: 0, row: 0 }, Square { column: grid.columns - 1, row: 0 }]
+  still = corners.flat_map(corner => wins(1, (seed, edit _) => {
+    players.keeping_still(seed, level, corner)?.phase() == :stayed_hidden
+  }))
+
+  Console.print("{level.title}, wins in {seeds} rounds:")
+  Console.print("  the plain seeker: {seeking}")
+  Console.print("  the plain hider: {hiding}")
+  Console.print("  keeping still at the top left, and the top right: {still}")
+
+  var faults = List<Text>()
+  if not seeking.all(won => is_in_range(level, won)) {
+    faults.push("the plain seeker's wins are out of range")
+  }
+
+  if not hiding.all(won => is_in_range(level, won)) {
+    faults.push("the plain hider's wins are out of range")
+  }
+
+  if still.any(in_corner => hiding.any(won => in_corner >= won)) {
+    faults.push("keeping still in a corner does as well as the plain hider")
+  }
+
+  faults
+}
+
+fn main() -> u8 {
+  options = cli.read<Options>("levels") catch e { return cli.report(e) }
+  var code: u8 = 0
+  for level in Level.all {
+    for fault in measure(level, options.tries) {
+      Log.line("on {level.title}, {fault}")
+      code = 1
+    }
+  }
+
+  code
+}
