@@ -3,6 +3,7 @@ import random { Rng }
 import ./hiding { Choosing, Hiding }
 import ./level { Level }
 import ./replay { Replay }
+import ./round { Round }
 import ./seeking { Seeking }
 
 pub type Side = seeker | hider
@@ -10,6 +11,9 @@ pub type Side = seeker | hider
 pub fn Side.other(self) -> Side {
   if self is :seeker { :hider } else { :seeker }
 }
+
+// The player's results on one side of one level.
+pub data Score { won: Int = 0, played: Int = 0 }
 
 pub type Stage =
   | menu
@@ -30,6 +34,7 @@ pub type App {
   pub rng: Rng,
   seed: u64,
   rounds_started: Int = 0,
+  tally: Map<(Level, Side), Score> = Map(),
 }
 
 pub fn App.new(seed: u64) -> App { App { rng: random.new(seed), seed } }
@@ -43,7 +48,11 @@ pub fn App.start(edit self, side: Side) {
   }
 }
 
-// Moves on to the replay if the round has just ended.
+pub fn App.score(self, level: Level, side: Side) -> Score {
+  @tally.get((level, side)) else Score {}
+}
+
+// Counts the round and moves on to its replay, if it has just ended.
 pub fn App.replay_if_over(edit self) {
   claim match old @stage {
     :seeking(game) if game.round.is_over() =>
@@ -54,8 +63,16 @@ pub fn App.replay_if_over(edit self) {
   }
 
   match @stage {
-    :seeking(game) if game.round.is_over() => @stage = :replay(Replay.new(game.round), :seeker)
-    :hiding(game) if game.round.is_over() => @stage = :replay(Replay.new(game.round), :hider)
+    :seeking(game) if game.round.is_over() => @finish(game.round, :seeker)
+    :hiding(game) if game.round.is_over() => @finish(game.round, :hider)
     else => {}
   }
+}
+
+fn App.finish(edit self, ended: Round, side: Side) {
+  winner: Side = if ended.phase() is :found { :seeker } else { :hider }
+  edit score = @tally.get_or_insert((@level, side), Score {})
+  score.played += 1
+  if side == winner { score.won += 1 }
+  @stage = :replay(Replay.new(ended), side)
 }

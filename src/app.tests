@@ -1,5 +1,4 @@
 import ./board { Picture }
-import ./round
 import ./seeker
 import ./sight { Placing }
 import ./yard { Yard }

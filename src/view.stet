@@ -76,6 +76,7 @@ fn show_stage(edit state: App) {
       show_page(replay_page(ended, side), state.level, state.shows_shading)
       handle_replay(edit ended)
       if pressed_rematch(side) is some(next_side) { state.start(next_side) }
+      if ui.is_pressed(:char('0')) { state.stage = :menu }
     }
   }
 
@@ -86,7 +87,11 @@ fn show_stage(edit state: App) {
 
 fn show_menu(edit state: App) {
   rules.show()
-  ui.column(padding: (4, 1), () => show_levels(state.level))
+  ui.column(padding: (4, 1), () => {
+    show_levels(state.level)
+    show_tally(state)
+  })
+
   ui.row(padding: (3, 0), () => show_keys([
     ("← →", "level"),
     ("1", "play the seeker"),
@@ -114,6 +119,15 @@ fn show_levels(chosen: Level) {
   }
 
   ui.styled_text(runs, wraps: false)
+}
+
+fn show_tally(state: App) {
+  ui.row(gap: 4, () => {
+    for (title, side) in [("Seeking", Side.seeker), ("Hiding", Side.hider)] {
+      score = state.score(state.level, side)
+      ui.label("{title}: won {score.won} of {score.played}")
+    }
+  })
 }
 
 // The round waits while these are shown, since its timers aren't drawn.
@@ -254,7 +268,8 @@ fn replay_page(ended: Replay, side: Side) -> Page {
       ("← →", "step"),
       ("Space", if ended.motion is :playing { "pause" } else { "play" }),
       ("r", "rematch"),
-      ("x", "swap sides"),
+      ("x", "swap"),
+      ("0", "title"),
     ],
   }
 }

@@ -116,6 +116,73 @@ test "the hider's pages and the replay show the level, and r and x keep it" {
   expect player.state.stage is not :replay(_, _)
 }
 
+test "0 leaves a replay for the title screen, where the round has counted once, on its level" {
+  var player = Player.new(7, :hard)
+  _ = player.press("2")
+  _ = player.keep_still()
+  expect player.screen().contains("r rematch  x swap  0 title")
+  for _ in 0..2 {
+    expect player.press(" ").contains("Ready or not")
+    for _ in 0..player.looks() { _ = player.wait(replay_pace) }
+    expect player.screen().contains("Found you!") and player.screen().contains("Space play")
+  }
+
+  hard = player.press("0")
+  expect hard.contains("‹Hard›") and hard.contains("Seeking: won 0 of 0    Hiding: won 0 of 1")
+  medium = player.press(left)
+  expect medium.contains("‹Medium›")
+    and medium.contains("Seeking: won 0 of 0    Hiding: won 0 of 0")
+  expect player.press("1").contains("Level: Medium")
+
+  var swapping = Player.new(7, :hard)
+  _ = (swapping.press("2"), swapping.keep_still(), swapping.press("x"))
+  expect player.state.stage is :seeking(game)
+    and swapping.state.stage is :seeking(swapped)
+    and game.picture() == swapped.picture()
+}
+
+test "0 does nothing to a hider" {
+  var player = Player.new(7)
+  for keys in ["2", "\r"] { expect player.press(keys) == player.press("0") }
+}
+
+// Plays the round that has just been started to its end, with no thought. Returns whether the
+// screen then says that the player won.
+fn Player.play_idly(edit self) -> Bool {
+  if @state.stage is :choosing(_) { _ = @keep_still() }
+  while @state.stage is :seeking(_) { _ = @press("{left}\r\r{right}\r\r") }
+  @screen().contains("You win!")
+}
+
+test "the tally has each level's wins and rounds on each side, however the rounds were started" {
+  set_time_limit(120s)
+  var player = Player.launched(3), results = List<(Level, Side, Bool)>()
+  for level in [Level.easy, Level.hard, Level.medium, Level.easy] {
+    _ = player.press("{left}{left}{right.repeat(Int(level))}")
+    for (key, side) in [
+      ("1", Side.seeker),
+      ("r", Side.seeker),
+      ("x", Side.hider),
+      ("r", Side.hider),
+    ] {
+      _ = player.press(key)
+      results.push((level, side, player.play_idly()))
+    }
+
+    title = player.press("0")
+    for (name, side) in [("Seeking", Side.seeker), ("Hiding", Side.hider)] {
+      (won, lost) = (
+        results.count(each => each == (level, side, true)),
+        results.count(each => each == (level, side, false)),
+      )
+      expect title.contains("{name}: won {won} of {won + lost}")
+    }
+  }
+
+  // Each side has both won and lost.
+  expect Set.of(results.map(each => (each.1, each.2))).size == 4
+}
+
 test "the hider picks a spot, and steps after the computer has moved" {
   var player = Player.new(1)
   expect player.press("2{left}").contains("Hide here?")
