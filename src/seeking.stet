@@ -9,11 +9,13 @@ import ./knowledge { Knowledge }
 import ./level { Level }
 import ./round { Round }
 import ./sight { Placing }
+import ./tips { Tips }
 import ./yard { Blocked, Move, Mover, Yard }
 
 pub type Seeking {
   pub readonly round: Round,
   level: Level,
+  pub readonly tips: Tips,
   pub readonly selected: Mover = :searcher(:mum),
   pub readonly aim: Direction? = none,
 }
@@ -25,11 +27,16 @@ pub fn Seeking.new(level: Level, edit rng: Rng) -> Seeking {
   Seeking.of(started, level)
 }
 
-pub fn Seeking.of(started: Round, level: Level) -> Seeking { Seeking { round: started, level } }
+pub fn Seeking.of(started: Round, level: Level) -> Seeking {
+  Seeking { round: started, level, tips: Tips.new(level) }
+}
 
 pub fn Seeking.movers(self) -> List<Mover> { @round.known.latest().yard.movers() }
 
-pub fn Seeking.select(edit self, mover: Mover) { (@selected, @aim) = (mover, none) }
+pub fn Seeking.select(edit self, mover: Mover) {
+  (@selected, @aim) = (mover, none)
+  @tips.dismiss()
+}
 
 pub fn Seeking.select_next(edit self, offset: Int) {
   movers = @movers()
@@ -40,9 +47,26 @@ pub fn Seeking.select_next(edit self, offset: Int) {
 // Aiming back the other way takes the preview back.
 pub fn Seeking.aim_at(edit self, direction: Direction) {
   @aim = if @aim == direction.opposite() { none } else { direction }
+  @tips.dismiss()
 }
 
-pub fn Seeking.cancel(edit self) { @aim = none }
+pub fn Seeking.cancel(edit self) {
+  @aim = none
+  @tips.dismiss()
+}
+
+// If the child is about to step, the answer waits until it has.
+pub fn Seeking.ask_for_tip(edit self) {
+  @tips.ask()
+  @give_tip_if_due()
+}
+
+fn Seeking.give_tip_if_due(edit self) {
+  if @round.phase() is :seeker_to_move and @tips.grant() {
+    move = tips.move_for(@round.known)
+    (@selected, @aim) = (move.mover, move.direction)
+  }
+}
 
 // Makes the move that's aimed, if it's legal. A quick player needn't wait for the child's step, but
 // if that changes what's seen, the move stays aimed until they've looked and confirmed it again.
@@ -69,6 +93,9 @@ pub fn Seeking.confirm(edit self, edit rng: Rng) {
   claim if was.phase() is not :hider_to_step or old @aim is none { identical(rng, old rng) }
 
   direction = @aim else return
+
+  // This comes before the child's step, or a tip could replace the move that's being confirmed.
+  @tips.dismiss()
   shown = @round.known.latest().seen
   @play_computer(edit rng)
   if @round.known.latest().seen != shown { return }
@@ -76,6 +103,7 @@ pub fn Seeking.confirm(edit self, edit rng: Rng) {
   // After a refusal the aim stays, so the prompt goes on saying what's in the way.
   @round.seek(Move { mover: @selected, direction }) catch _ { return }
   @aim = none
+  @tips.end_turn()
 }
 
 // Says that a step was due, and that it changed what the searchers see.
@@ -85,7 +113,7 @@ spec fn step_brought_news(before: Round, after: Round) -> Bool {
     and look.seen != before.known.latest().seen
 }
 
-// Takes the child's step, if it's due.
+// Takes the child's step, if it's due, and then gives any tip that was waiting for it.
 pub fn Seeking.play_computer(edit self, edit rng: Rng) {
   spec was = old @round
   claim if was.phase() is :hider_to_step {
@@ -109,6 +137,8 @@ pub fn Seeking.play_computer(edit self, edit rng: Rng) {
   @round.step(Placing { child, dog: hider.wander(from.dog, edit rng) }) catch _ {
     panic("the computer steps legally")
   }
+
+  @give_tip_if_due()
 }
 
 pub fn Seeking.picture(self) -> Picture {

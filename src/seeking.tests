@@ -101,3 +101,33 @@ test "the child starts somewhere safe but not always the same, and the dog start
 
   expect children.size >= 10 and dogs.size == 60
 }
+
+test "every tip is a legal move, and no move would uncover more shaded squares than the 20th" {
+  set_time_limit(120s)
+  var last_tips = 0
+  for seed in 0..8 {
+    // The child is Hard's, so that some rounds go the distance, and the tips are Easy's.
+    var rng = random.new(seed)
+    var game = Seeking { ..Seeking.new(:hard, edit rng), tips: Tips.new(:easy) }
+    while not game.round.is_over() {
+      game.ask_for_tip()
+      (known, turn) = (game.round.known, game.round.moves_made())
+      game.confirm(edit rng)
+      expect game.round.moves_made() == turn + 1
+      if turn == 19 {
+        counts = known.latest().yard.options().map(option => uncovered(known, option.1))
+        expect counts.max() == uncovered(known, game.round.known.latest().yard)
+        last_tips += 1
+      }
+
+      game.play_computer(edit rng)
+    }
+  }
+
+  expect last_tips > 0
+}
+
+fn uncovered(known: Knowledge, scene: Yard) -> Int {
+  view = sight.sight_in(scene)
+  known.shading().count(square => view.at(square) is :plain)
+}

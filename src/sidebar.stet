@@ -1,19 +1,20 @@
-// The column beside the board: how far the round has gone, and what the marks mean.
+// The column beside the board: the tips, how far the round has gone, and what the marks mean.
 import extra/term_ui as ui
 import extra/tui { Color, Run, Style }
 import ./board { Picture }
 import ./round
 import ./sight { Visibility }
+import ./tips { Request, Tips }
 
 pub const width = 27
 
 // This shows on both white and black, which a theme's own yellow may not.
 const bar_color: Color = :numbered(136)
 
-pub fn show(heading: Str, moves_made: Int, picture: Picture) {
+pub fn show(heading: Str, tips: Tips?, moves_made: Int, picture: Picture) {
   ui.column(width: :fixed(width), () => {
     ui.label(" {heading}", style: Style { bold: true })
-    ui.label("")
+    if tips is some(supply) { show_tips(supply) } else { ui.label("") }
     ui.label(" {(round.turns - moves_made).with_noun("move", "moves")} until supper")
     ui.styled_text([
       Run { text: " {"■".repeat(round.turns - moves_made)}", style: Style { color: bar_color } },
@@ -22,6 +23,21 @@ pub fn show(heading: Str, moves_made: Int, picture: Picture) {
 
     show_legend(picture)
   })
+}
+
+fn show_tips(supply: Tips) {
+  ui.label(if supply.left is some(count) { " Tips left: {count}" } else { " Tips left: unlimited" })
+  ui.styled_text([
+    Run { text: " " },
+    Run { text: notice(supply.request), style: Style { bold: true, reverse: true } },
+  ])
+}
+
+table notice(request: Request?) -> Str {
+  none           => ""
+  some(:waiting) => " A tip is on its way. "
+  some(:given)   => " This is a tip. "
+  some(:refused) => " No tips left. "
 }
 
 fn show_legend(picture: Picture) {

@@ -12,6 +12,7 @@ import ./rules
 import ./seeking { Seeking }
 import ./sidebar
 import ./story
+import ./tips { Tips }
 
 // The computer waits this long, so that the player sees each half of a turn.
 const computer_pause = 700ms
@@ -29,6 +30,7 @@ const key_color: Color = :numbered(30)
 // What's on the screen during a round.
 data Page {
   heading: Text,
+  tips: Tips? = none,
   picture: Picture,
   moves_made: Int,
   news: List<Text>,
@@ -154,7 +156,7 @@ fn show_page(take page: Page, level: Level, shows_shading: Bool) {
       board.draw(edit frame, page.picture)
     })
 
-    sidebar.show(page.heading, page.moves_made, page.picture)
+    sidebar.show(page.heading, page.tips, page.moves_made, page.picture)
   })
 
   ui.column(height: :fixed(2), () => {
@@ -180,17 +182,20 @@ fn seeking_page(game: Seeking) -> Page {
 
   Page {
     heading: "You're seeking",
+    tips: game.tips,
     picture: game.picture(),
     moves_made: game.round.moves_made(),
     news: story.tell_turn(game.round.known.looks),
     prompt: game.prompt(),
-    keys: [("1 2 a-o Tab", "pick"), ("arrows", "aim"), ("Enter", "move")],
+    keys: [("1 2 a-o Tab", "pick"), ("arrows", "aim"), ("Enter", "move"), ("t", "tip")],
   }
 }
 
-// The seeker's page depends only on what's been seen, and on what the player has picked and aimed.
+// The seeker's page depends only on what's been seen, on what the player has picked and aimed, and
+// on their tips.
 pub proof fn the_seekers_page_gives_nothing_away(a: Seeking, b: Seeking) {
   require identical(a.round.known, b.round.known), a.selected == b.selected, a.aim == b.aim
+  require a.tips == b.tips
 
   claim if seeking_page(a) returns one and seeking_page(b) returns other { identical(one, other) }
 }
@@ -200,6 +205,7 @@ fn handle_seeking(edit game: Seeking, edit rng: Rng) {
     if is_letter_pressed(board.label(mover).lower_ascii()) { game.select(mover) }
   }
 
+  if is_letter_pressed('t') { game.ask_for_tip() }
   if ui.is_pressed(:tab) { game.select_next(1) }
   if ui.is_pressed(:tab, mods: :shift) { game.select_next(-1) }
   if pressed_arrow() is some(direction) { game.aim_at(direction) }

@@ -574,6 +574,7 @@ table Input   | keys: Str {
   rules_twice | "??"
   rematch     | "r"
   swap        | "x"
+  tip         | "t"
 }
 
 test "whatever is typed, nothing panics or is cut off" {
@@ -756,4 +757,92 @@ test "nothing is faint on any screen, whether the terminal is light or dark" {
   }
 
   expect faint.keys() == [] and replays > 0
+}
+
+const is_a_tip = "This is a tip."
+
+fn Player.seekers_game(self) -> Seeking {
+  :seeking(game) = @state.stage else panic("the player is seeking")
+  game
+}
+
+test "on Medium a seeker has three tips, and asking again in a turn is free" {
+  var player = Player.seeking(7, :medium)
+  expect player.screen().contains("Tips left: 3") and player.screen().contains("t tip")
+  for turn in 0..3 {
+    tip = player.press("t")
+    expect tip.contains(is_a_tip) and tip.contains("and light the yard like this")
+    expect tip.contains("Tips left: {2 - turn}") and tip.contains("{20 - turn} moves")
+    expect player.wait(10s) == tip and player.press("T") == tip
+    expect not player.press(escape).contains(is_a_tip) and player.press("t") == tip
+
+    game = player.seekers_game()
+    moved = player.press("\r")
+    expect moved.contains("{19 - turn} moves") and not moved.contains(is_a_tip)
+    expect player.seekers_game().round.known.latest().yard == game.picture().yard
+    _ = player.wait(computer_pause)
+  }
+
+  expect not player.press("2{left}").contains("No tips left.")
+  expect player.press("t").contains("No tips left.")
+    and player.screen().contains("Dad would go left")
+  expect not player.press("1").contains("No tips left.")
+
+  _ = player.play_idly()
+  expect player.screen() == player.press("t") and not player.screen().contains("Tips left")
+  expect player.press("r").contains("Tips left: 3")
+}
+
+test "a seeker's tip is the same on each level and with no shading, and needn't be followed" {
+  (level, after_one) = each((Level.easy, "unlimited"), (Level.medium, "2"), (Level.hard, "0"))
+  var player = Player.seeking(7, level)
+  tip = player.press("{each("", "s", "2{left}", "m{right}", "m{left}")}t")
+  expect tip.contains("Tips left: {after_one}") and tip.contains("Sheet M would go left")
+  expect not player.press("2{right}").contains(is_a_tip)
+  expect player.press("\r").contains("Dad went right")
+}
+
+test "a tip that's asked for before the child's step is given after it" {
+  var early = Player.seeking(7, :medium), late = Player.seeking(7, :medium)
+  _ = (early.press("{left}\r"), late.press("{left}\r"), early.wait(computer_pause - 1ms))
+
+  // None of these keys picks, aims or moves.
+  waiting = early.press("t{each("", "t", "\r", "ss")}")
+  expect waiting.contains("A tip is on its way.") and waiting.contains("Tips left: 3")
+  expect waiting.contains("Mum is picked") and not waiting.contains("secret step")
+  _ = late.wait(computer_pause)
+  expect early.wait(1ms) == late.press("t") and early.screen().contains("Tips left: 2")
+}
+
+test "a seeker's request lapses at no cost if they pick, aim, move or press Esc first" {
+  // On seed 156 the step brings out feet, so the move is held for a second Enter.
+  seed = each(u64(7), u64(156))
+  (before, after) =
+    each(("", "2"), ("", "\t"), ("", right), ("", escape), (right, "\r"), (arrow_keys(:down), "\r"))
+  var asking = Player.seeking(seed), silent = Player.seeking(seed)
+  expect asking.press("{left}\r{before}t{after}") == silent.press("{left}\r{before}{after}")
+  expect asking.wait(1s) == silent.wait(1s) and asking.screen().contains("Tips left: 1")
+}
+
+test "with no tips left, a seeker who asks before the step is told so, and keeps their aim" {
+  var player = Player.seeking(7)
+  expect player.press("t\r2{left}t").contains("No tips left.")
+  stepped = player.wait(computer_pause)
+  expect stepped.contains("No tips left.") and stepped.contains("Dad would go left")
+}
+
+test "a seeker's tip is the same wherever the unseen child is, and whatever luck is left" {
+  dog = [at(0, 2), at(0, 1), at(0, 0), at(1, 0)]
+  steps = looks_along([at(4, 2), at(4, 3), at(5, 3), at(5, 2)], dog)
+  keeps_still = looks_along([at(9, 5); 4], dog)
+  for look in 0..steps.size {
+    frames = [(steps[look], u64(1)), (keeps_still[look], u64(2))].map(((game, seed)) => {
+      var player = Player.new(seed)
+      player.state.stage = :seeking(Seeking.of(game, :hard))
+      _ = player.press("t")
+      player.frame().runs()
+    })
+
+    expect frames[0] == frames[1]
+  }
 }

@@ -74,6 +74,12 @@ fn measure(level: Level, tries: Size) -> List<Text> {
     faults.push("keeping still in a corner does as well as the plain hider")
   }
 
+  if level is :easy {
+    with_tips = wins(1, (seed, edit _) => players.following_tips(seed).phase() is :found)[0]
+    Console.print("  a seeker who follows every tip: {with_tips}")
+    if seeking.any(won => with_tips <= won) { faults.push("tips don't beat the plain seeker") }
+  }
+
   faults
 }
 

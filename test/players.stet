@@ -96,3 +96,8 @@ pub fn plain_seeker(seed: u64, level: Level, edit dice: Rng) -> Round {
     aim_move(edit game, best.0)
   })
 }
+
+// Takes a tip on every turn, which only Easy allows.
+pub fn following_tips(seed: u64) -> Round {
+  seek(seed, :easy, (edit game, edit _) => game.ask_for_tip())
+}
