@@ -9,18 +9,31 @@ import ./level { Level }
 import ./round { Round }
 import ./seeker
 import ./sight { Placing }
+import ./tips { Tips }
 import ./yard { Yard }
 
 // Before the round starts, the child can go anywhere.
-pub type Choosing { scene: Yard, spot: Square, dog: Square, level: Level }
+pub type Choosing { scene: Yard, spot: Square, dog: Square, level: Level, pub readonly tips: Tips }
 
 pub fn Choosing.new(level: Level, edit rng: Rng) -> Choosing {
   spot = Square { column: grid.columns / 2, row: 0 }
-  Choosing { scene: yard.deal(edit rng), spot, dog: hider.place_dog(edit rng), level }
+  Choosing {
+    scene: yard.deal(edit rng),
+    spot,
+    dog: hider.place_dog(edit rng),
+    level,
+    tips: Tips.new(level),
+  }
 }
 
 pub fn Choosing.aim_at(edit self, direction: Direction) {
   if @spot.toward(direction) is some(next) { @spot = next }
+  @tips.dismiss()
+}
+
+pub fn Choosing.ask_for_tip(edit self) {
+  @tips.ask()
+  if @tips.grant() { @spot = tips.spot_in(@scene) }
 }
 
 // Returns none if the spot is in plain sight, which the prompt already says.
@@ -33,7 +46,9 @@ pub fn Choosing.confirm(self) -> Hiding? {
   }
 
   started = Round.new(@scene, Placing { child: @spot, dog: @dog }) catch _ { return none }
-  Hiding { round: started, level: @level }
+  var game = Hiding { round: started, level: @level, tips: @tips }
+  game.tips.end_turn()
+  game
 }
 
 pub fn Choosing.picture(self) -> Picture {
@@ -52,7 +67,12 @@ pub fn Choosing.picture(self) -> Picture {
 pub fn Choosing.prompt(self) -> Text { "Hide here? {verdict(@scene, @spot)}" }
 
 // With no aim, the child keeps still.
-pub type Hiding { pub readonly round: Round, level: Level, aim: Direction? = none }
+pub type Hiding {
+  pub readonly round: Round,
+  level: Level,
+  pub readonly tips: Tips,
+  aim: Direction? = none,
+}
   claim if @aim is some(direction) { @round.placing().child.toward(direction) is not none }
 
 // The player may aim while the computer is thinking. Aiming back the other way returns to the
@@ -65,12 +85,28 @@ pub fn Hiding.aim_at(edit self, direction: Direction) {
   } else if @round.placing().child.toward(direction) is not none {
     @aim = direction
   }
+
+  @tips.dismiss()
 }
 
 pub fn Hiding.cancel(edit self) {
   claim identical(@round, old @round) and @aim is none
 
   @aim = none
+  @tips.dismiss()
+}
+
+// If Mum and Dad are about to move, the answer waits until they have.
+pub fn Hiding.ask_for_tip(edit self) {
+  @tips.ask()
+  @give_tip_if_due()
+}
+
+fn Hiding.give_tip_if_due(edit self) {
+  if @round.phase() is :hider_to_step and @tips.grant() {
+    child = @round.placing().child
+    @aim = child.direction_to(tips.step_from(child, @round.known))
+  }
 }
 
 fn Hiding.target(self) -> Square {
@@ -101,9 +137,10 @@ pub fn Hiding.confirm(edit self, edit rng: Rng) {
   to = Placing { child: @target(), dog: hider.wander(@round.placing().dog, edit luck) }
   @round.step(to) catch _ { return }
   (@aim, rng) = (none, luck)
+  @tips.end_turn()
 }
 
-// Makes the seeker's move, if it's due.
+// Makes the seeker's move, if it's due, and then gives any tip that was waiting for it.
 pub fn Hiding.play_computer(edit self, edit rng: Rng) {
   claim if (old self).round.phase() is :seeker_to_move {
     @round.known.latest().event is :seeker_moved(move)
@@ -118,13 +155,16 @@ pub fn Hiding.play_computer(edit self, edit rng: Rng) {
       and seeker.uncovers_the_most((old self).round.known, move)
   }
 
-  // An aim isn't a step, and it's still there afterward.
-  claim @round.placing() == (old self).round.placing() and @aim == old @aim
+  // An aim isn't a step, and it's still there afterward, unless the player asked for a tip.
+  claim @round.placing() == (old self).round.placing()
+  claim if (old self).tips.request != :waiting { @aim == old @aim }
 
   if @round.phase() is not :seeker_to_move { return }
   @round.seek(seeker.choose_move(@round.known, @level, edit rng)) catch _ {
     panic("the computer moves legally")
   }
+
+  @give_tip_if_due()
 }
 
 // The computer doesn't peek. Given the same level and luck, it makes the same move in any two
@@ -142,7 +182,8 @@ pub fn computer_does_not_peek(take a: Hiding, take b: Hiding, luck: Rng) -> Proo
 }
 
 // An arrow counts the same before the computer's move as after it. So none is lost, and none
-// changes that move, whether it finds the child, or the luck.
+// changes that move, whether it finds the child, or the luck. A request for a tip lapses at the
+// early arrow, so it's as if the late player had never asked.
 pub fn an_early_arrow_is_as_good(game: Hiding, arrow: Direction, luck: Rng) -> ProofOnly<Bool> {
   claim result
 
@@ -151,6 +192,7 @@ pub fn an_early_arrow_is_as_good(game: Hiding, arrow: Direction, luck: Rng) -> P
   early.play_computer(edit early_luck)
 
   var late = copy game, late_luck = luck
+  late.tips.dismiss()
   late.play_computer(edit late_luck)
   late.aim_at(arrow)
   proof_only(identical(early, late) and identical(early_luck, late_luck))

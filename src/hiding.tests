@@ -2,7 +2,13 @@ import ./sketches { at, sketched }
 import ./knowledge
 
 fn choosing(spot: Square, level: Level = :hard) -> Choosing {
-  Choosing { scene: sketched(["SSS.SSS.tt"], at(4, 0), at(0, 0)), spot, dog: at(9, 5), level }
+  Choosing {
+    scene: sketched(["SSS.SSS.tt"], at(4, 0), at(0, 0)),
+    spot,
+    dog: at(9, 5),
+    level,
+    tips: Tips.new(level),
+  }
 }
 
 // Starts a round with the child on this spot, and has the seeker slide the towel.
@@ -116,5 +122,55 @@ test "the prompt says truly what would show, and whether one move could find the
     (at(0, 5), "You're out of sight, and no one move can find you."),
   )
 
-  expect Choosing { scene, spot, dog: at(9, 5), level: :hard }.prompt() == "Hide here? {warning}"
+  expect Choosing { ..choosing(spot), scene }.prompt() == "Hide here? {warning}"
+}
+
+test "a hider who takes every tip on Easy is never refused, and avoids ! whenever they can" {
+  set_time_limit(120s)
+  var steps = 0, escapes = 0, cornered = 0
+  for seed in 0..30 {
+    // Some face Hard with Easy's tips, since Easy seldom corners anyone.
+    var rng = random.new(seed)
+    var start = Choosing {
+      ..Choosing.new(:easy, edit rng),
+      level: if seed % 3 == 0 { :hard } else { :easy },
+    }
+
+    start.ask_for_tip()
+    expect not start.picture().risky.has(start.spot)
+    var game = start.confirm() else panic("the tip is in plain sight")
+    loop {
+      game.play_computer(edit rng)
+      if game.round.is_over() { break }
+      (from, marked, view) = (game.target(), game.picture().risky, game.round.known.latest().sight)
+      has_way_out = from.steps().any(to => view.at(to) is not :plain and not marked.has(to))
+      game.ask_for_tip()
+      expect game.tips.request == :given and marked.has(game.target()) != has_way_out
+      game.confirm(edit rng)
+      expect game.round.phase() is :seeker_to_move
+
+      steps += 1
+      if not has_way_out { cornered += 1 } else if marked.has(from) { escapes += 1 }
+    }
+  }
+
+  expect steps > 400 and escapes > 0 and cornered > 0
+}
+
+test "a hider's tip replaces any aim, whether it's to step or to keep still" {
+  var tipped = Set<Direction?>()
+  for spot in grid.squares()
+      .filter(square => square.row > 0 and choosing(square).confirm() is not none) {
+    var unaimed = due_to_step(spot)
+    unaimed.ask_for_tip()
+    tipped.add(unaimed.aim)
+    for direction in Direction.all {
+      var aimed = due_to_step(spot)
+      aimed.aim_at(direction)
+      aimed.ask_for_tip()
+      expect aimed.aim == unaimed.aim
+    }
+  }
+
+  expect tipped.has(none) and tipped.size > 1
 }

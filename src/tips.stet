@@ -1,5 +1,7 @@
 // Tips: what Hard would do in the player's place, and how many a round has left.
 import random { Rng }
+import ./grid { Square }
+import ./hider
 import ./knowledge { Knowledge }
 import ./level { Level }
 import ./seeker
@@ -47,6 +49,16 @@ pub fn Tips.end_turn(edit self) { (@request, @is_paid_for) = (none, false) }
 pub fn move_for(known: Knowledge) -> Move {
   var dice = dice_for(known.latest().yard, known.looks.size)
   seeker.choose_move(known, :hard, edit dice)
+}
+
+pub fn spot_in(scene: Yard) -> Square {
+  var dice = dice_for(scene, 0)
+  hider.choose_start(scene, edit dice)
+}
+
+pub fn step_from(child: Square, known: Knowledge) -> Square {
+  var dice = dice_for(known.latest().yard, known.looks.size)
+  hider.choose_step(known.latest().yard, child, :hard, edit dice)
 }
 
 // A tip's whims come from what's on the screen, so it's the same when it's asked for again. Even a

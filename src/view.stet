@@ -68,6 +68,7 @@ fn show_stage(edit state: App) {
     :choosing(start) => {
       show_page(choosing_page(start), state.level, state.shows_shading)
       if pressed_arrow() is some(direction) { start.aim_at(direction) }
+      if is_letter_pressed('t') { start.ask_for_tip() }
       if is_confirm_pressed() and start.confirm() is some(game) { state.stage = :hiding(game) }
     }
     :hiding(game) => {
@@ -221,6 +222,7 @@ fn choosing_page(start: Choosing) -> Page {
 
   Page {
     heading: "You're hiding",
+    tips: start.tips,
     picture: start.picture(),
     moves_made: 0,
     news: [
@@ -228,7 +230,7 @@ fn choosing_page(start: Choosing) -> Page {
       "Go anywhere that's out of plain sight.",
     ],
     prompt: start.prompt(),
-    keys: [("arrows", "look for a spot"), ("Enter", "hide there")],
+    keys: [("arrows", "look for a spot"), ("Enter", "hide there"), ("t", "tip")],
   }
 }
 
@@ -237,15 +239,17 @@ fn hiding_page(game: Hiding) -> Page {
 
   Page {
     heading: "You're hiding",
+    tips: game.tips,
     picture: game.picture(),
     moves_made: game.round.moves_made(),
     news: story.tell_turn(game.round.known.looks),
     prompt: game.prompt(),
-    keys: [("arrows", "aim"), ("Enter", "step, or keep still")],
+    keys: [("arrows", "aim"), ("Enter", "step, or keep still"), ("t", "tip")],
   }
 }
 
 fn handle_hiding(edit game: Hiding, edit rng: Rng) {
+  if is_letter_pressed('t') { game.ask_for_tip() }
   if pressed_arrow() is some(direction) { game.aim_at(direction) }
   if ui.is_pressed(:escape) { game.cancel() }
   if is_confirm_pressed() { game.confirm(edit rng) }

@@ -1,4 +1,5 @@
 import ./grid { Square }
+import ./knowledge
 import ./round { Round }
 import ./screens { Reasoner, Screen }
 import ./seeker
@@ -845,4 +846,92 @@ test "a seeker's tip is the same wherever the unseen child is, and whatever luck
 
     expect frames[0] == frames[1]
   }
+}
+
+test "a tip goes to a spot without hiding there, and choosing is a turn of its own" {
+  var player = Player.new(7, :medium)
+  offered = player.press("2")
+  expect offered.contains("Tips left: 3") and offered.contains("t tip")
+  tip = player.press("t")
+  expect tip.contains(is_a_tip) and tip.contains("Tips left: 2")
+  expect tip.contains("Hide here? You're out of sight, and no one move can find you.")
+  expect aim_on(tip) != aim_on(offered)
+  expect not player.press(arrow_keys(:down)).contains(is_a_tip) and player.press("t") == tip
+
+  hidden = player.press("\r")
+  expect aim_on(hidden) == aim_on(tip) and not hidden.contains(is_a_tip)
+  expect hidden.contains("t tip") and player.wait(computer_pause).contains("Tips left: 2")
+  expect player.press("t").contains("Tips left: 1") and player.press("t").contains("Tips left: 1")
+  _ = (player.press("\r"), player.wait(computer_pause))
+  expect player.press("t").contains("Tips left: 0")
+}
+
+test "with no tips left, a hider is told so, and keeps their aim" {
+  var player = Player.new(7, :hard)
+  expect player.press("2t\r{right}t").contains("No tips left.")
+  for screen in [player.wait(computer_pause), player.press("t")] {
+    expect screen.contains("No tips left.") and screen.contains(" Step right?")
+  }
+}
+
+test "a tip that's asked for while Mum and Dad are thinking is aimed after their move" {
+  var early = after_typing_early(each("t", "tt", "t\r", "{left}t")), late = after_typing_early("")
+  expect early.screen().contains(is_a_tip) and early.screen().contains("Tips left: 0")
+  expect early.screen() == late.press("t") and early.looks() == 2
+  expect early.state.stage is :hiding(game) and game.round.placing().child == at(5, 0)
+}
+
+test "a hider's request lapses at no cost if they aim or press Esc first" {
+  (key, prompt) = each((right, "\n Step right?"), (escape, "\n Keep still?"))
+  var player = after_typing_early("t{key}")
+  expect player.screen().contains(prompt) and player.screen().contains("Tips left: 1")
+  expect player.screen() == after_typing_early(key).screen()
+}
+
+test "a hider's request lapses if their move ends the round" {
+  var asking = aiming_early(5, turns: 3, arrow: "t"), silent = aiming_early(5, turns: 3, arrow: "")
+  expect asking.screen().contains("A tip is on its way.")
+  expect asking.wait(computer_pause) == silent.wait(computer_pause)
+  expect asking.screen().contains("found you in 4 moves") and asking.press("r") == silent.press("r")
+}
+
+// Returns the real course of the round that's being replayed, and the luck that's left.
+fn Player.outcome(self) -> (List<knowledge.Look>, List<Placing>, u64) {
+  :replay(ended, _) = @state.stage else panic("the round is over")
+  var luck = copy @state.rng
+  (ended.round.known.looks, ended.round.route, luck.next())
+}
+
+test "on Hard, seed 7 goes the same for a hider who takes a tip and then keeps still" {
+  var asking = after_typing_early(""), silent = after_typing_early("")
+  expect asking.press("t").contains(is_a_tip) and asking.press(escape).contains("Keep still?")
+  _ = (asking.keep_still(), silent.keep_still())
+  expect asking.screen().contains("Mum and Dad found you in 13 moves. You lose.")
+  expect asking.outcome() == silent.outcome()
+  expect asking.press("0").contains("Hiding: won 0 of 1")
+}
+
+test "the same moves give the same round, whenever tips are asked for" {
+  set_time_limit(120s)
+  (level, side, seed) = (each(Level.all), each("1", "2"), each(0..2))
+  var asking = Player.new(u64(seed), level), silent = Player.new(u64(seed), level)
+  var rng = random.new(seed)
+  _ = (asking.press(side), silent.press(side))
+  if side == "2" {
+    corner = "{left.repeat(9)}{arrow_keys(:up).repeat(5)}\r"
+    _ = (asking.press("t{corner}"), silent.press(corner))
+  }
+
+  while silent.state.stage is not :replay(_, _) {
+    if rng.below(4) == 0 { _ = asking.press("t") }
+    if rng.below(2) == 0 {
+      _ = (asking.wait(computer_pause), silent.wait(computer_pause))
+    } else {
+      // These put the pick and the aim back to what they'd be with no tip.
+      keys = "{escape}1{arrow_keys(Direction.all[rng.below(4)])}\r"
+      _ = (asking.press(keys), silent.press(keys))
+    }
+  }
+
+  expect asking.outcome() == silent.outcome()
 }
