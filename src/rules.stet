@@ -11,12 +11,17 @@ const paragraphs: List<Text> = [
   "The seeker wins by getting the kid in plain sight. The kid wins by staying hidden for {round.turns} moves, until supper.",
 ]
 
+const levels_and_tips = "The level sets how well the computer plays, and how many tips you get: unlimited on Easy, three a round on Medium and one on Hard. Press t to see what Hard would do in your place. Nothing happens until Enter."
+
 pub fn show() {
   ui.canvas(height: :fixed(8), (edit frame) => draw_banner(edit frame))
   ui.column(gap: 1, padding: (4, 0), () => {
     for paragraph in paragraphs { ui.text(paragraph) }
   })
 }
+
+// The title screen has the levels themselves in this place.
+pub fn explain_levels() { ui.column(padding: (4, 1), () => ui.text(levels_and_tips)) }
 
 // The title hangs on a sheet, between two towels with feet beneath them.
 fn draw_banner(edit frame: Frame) {

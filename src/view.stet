@@ -136,7 +136,7 @@ fn show_tally(state: App) {
 // The round waits while these are shown, since its timers aren't drawn.
 fn show_rules(edit state: App) {
   rules.show()
-  ui.label("")
+  rules.explain_levels()
   ui.row(padding: (3, 0), () => show_keys([("Enter", "back to the yard"), ("q", "quit")]))
   if is_confirm_pressed() or ui.is_pressed(:escape) or ui.is_pressed(:char('?')) {
     state.shows_rules = false

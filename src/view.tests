@@ -384,6 +384,24 @@ test "? shows the rules, and the round waits for them" {
   expect player.press(each("\r", "?")).contains("20 moves until supper")
 }
 
+test "the rules explain levels and tips, and t does nothing there" {
+  var player = Player.seeking(1)
+  page = player.press("?")
+  expect page.contains("The level sets how well") and page.contains("Nothing happens until Enter.")
+  expect page.contains("Enter back to the yard  q quit") and not page.contains("…")
+  expect player.press("t") == page and player.press("\r").contains("Tips left: 1")
+}
+
+test "the title screen and the rules fit, and nothing on them is faint" {
+  theme = each(Theme.all)
+  var player = Player.new(1, each(Level.all))
+  for keys in ["", "1?"] {
+    screen = player.press(keys)
+    expect screen.contains("q quit") and not screen.contains("…")
+    expect faint_glyphs(player.frame(), theme).keys() == []
+  }
+}
+
 test "the seeker's whole screen is the same wherever the unseen child and dog are" {
   var rng = random.new(each(0..3))
   scene = yard.deal(edit rng)

@@ -1,6 +1,7 @@
 // Types into the built program, PROGRAM, on a terminal of its own, and checks what it draws.
 //
-// It plays the longest round there can be as the seeker, and then a turn as the hider.
+// It plays the longest round there can be as the seeker on Hard, and then a turn as the hider on
+// Medium, with a tip.
 import exec
 import net
 import settings
@@ -29,15 +30,19 @@ fn main() {
   terminal = Exec.stream(child, :input) else panic("it has no terminal")
   var screen = tui.Pane.new(80, 24, 0)
   wait_for(terminal, edit screen, "play the seeker")
-  terminal.add("1".bytes)
+  terminal.add("\x1b[C1".bytes)
   wait_for(terminal, edit screen, "20 moves until supper")
 
   // A hurried move takes a second Enter if the child's step changes what's seen.
   terminal.add("\x1b[D\r\r\x1b[C\r\r".repeat(10).bytes)
   wait_for(terminal, edit screen, "the kid is still hidden")
   wait_for(terminal, edit screen, "Replay")
-  terminal.add("x\r".bytes)
+  terminal.add("0".bytes)
+  wait_for(terminal, edit screen, "Seeking: won 0 of 1")
+  terminal.add("\x1b[D2\r".bytes)
   wait_for(terminal, edit screen, "Keep still?")
+  terminal.add("t".bytes)
+  wait_for(terminal, edit screen, "Tips left: 2")
   terminal.add("q".bytes)
 
   // Read to the end, since it can't end while the terminal's buffer is full.
