@@ -1,5 +1,6 @@
 // The computer as the child, and the dog. Like a player who hides, it can see the whole yard.
 import random { Rng }
+import ./geometry
 import ./grid { Square }
 import ./level { Level, lapses }
 import ./sight
@@ -18,9 +19,19 @@ pub fn choose_start(scene: Yard, edit rng: Rng) -> Square {
   safest(scene, grid.squares(), edit rng) else panic("the searchers can't see the whole yard")
 }
 
+// Says that one move could uncover `to` only if that's so of every step that's allowed.
+pub spec fn is_safe_if_possible(scene: Yard, from: Square, to: Square) -> Bool {
+  not sight.can_be_uncovered(scene, to) or every other: Square {
+    if grid.is_step(from, other) and geometry.visibility(scene, other) is not :plain {
+      sight.can_be_uncovered(scene, other)
+    }
+  }
+}
+
 // Requires that the child hasn't been found, so that it can at least keep still.
 pub fn choose_step(scene: Yard, from: Square, level: Level, edit rng: Rng) -> Square {
   claim grid.is_step(from, result) and sight.sight_in(scene).at(result) is not :plain
+  claim if level is :hard { is_safe_if_possible(scene, from, result) }
 
   step = if lapses(level.careless, edit rng) {
     any_unseen(scene, from.steps(), edit rng)

@@ -32,6 +32,13 @@ pub fn Choosing.aim_at(edit self, direction: Direction) {
 }
 
 pub fn Choosing.ask_for_tip(edit self) {
+  claim @scene == old @scene and @dog == old @dog and @level == old @level
+  claim if old @tips.left != 0 or old @tips.is_paid_for {
+    tips.is_charged_once(old @tips, @tips) and geometry.visibility(@scene, @spot) is not :plain
+  } else {
+    @spot == old @spot and @tips.left == old @tips.left
+  }
+
   @tips.ask()
   if @tips.grant() { @spot = tips.spot_in(@scene) }
 }
@@ -96,8 +103,25 @@ pub fn Hiding.cancel(edit self) {
   @tips.dismiss()
 }
 
+// Says that a tip has been paid for, and that what's aimed is an allowed step, with no `!` if there
+// is such a step.
+spec fn has_given_tip(before: Hiding, after: Hiding) -> Bool {
+  scene = after.round.known.latest().yard
+  tips.is_charged_once(before.tips, after.tips)
+    and after.tips.request == :given
+    and geometry.visibility(scene, after.target()) is not :plain
+    and hider.is_safe_if_possible(scene, after.round.placing().child, after.target())
+}
+
 // If Mum and Dad are about to move, the answer waits until they have.
 pub fn Hiding.ask_for_tip(edit self) {
+  claim identical(@round, old @round) and @level == old @level
+  claim if @round.phase() is :hider_to_step and (old @tips.left != 0 or old @tips.is_paid_for) {
+    has_given_tip(old self, self)
+  } else {
+    @aim == old @aim and @tips.left == old @tips.left
+  }
+
   @tips.ask()
   @give_tip_if_due()
 }
@@ -157,7 +181,13 @@ pub fn Hiding.play_computer(edit self, edit rng: Rng) {
 
   // An aim isn't a step, and it's still there afterward, unless the player asked for a tip.
   claim @round.placing() == (old self).round.placing()
-  claim if (old self).tips.request != :waiting { @aim == old @aim }
+  claim if (old self).round.phase() is :seeker_to_move
+      and old @tips.request == :waiting
+      and not @round.is_over() {
+    has_given_tip(old self, self)
+  } else {
+    @aim == old @aim and @tips == old @tips
+  }
 
   if @round.phase() is not :seeker_to_move { return }
   @round.seek(seeker.choose_move(@round.known, @level, edit rng)) catch _ {
@@ -196,6 +226,30 @@ pub fn an_early_arrow_is_as_good(game: Hiding, arrow: Direction, luck: Rng) -> P
   late.play_computer(edit late_luck)
   late.aim_at(arrow)
   proof_only(identical(early, late) and identical(early_luck, late_luck))
+}
+
+// Whatever tips have been taken or asked for, the computer's move, or else confirming the same
+// step, leaves the same round and the same luck.
+pub fn tips_change_no_luck(
+  take a: Hiding,
+  take b: Hiding,
+  luck: Rng,
+  is_confirmed: Bool,
+) -> ProofOnly<Bool> {
+  proved require identical(a.round, b.round), a.level == b.level
+  proved require if is_confirmed { a.aim == b.aim }
+  claim result
+
+  var luck_a = luck, luck_b = luck
+  if is_confirmed {
+    a.confirm(edit luck_a)
+    b.confirm(edit luck_b)
+  } else {
+    a.play_computer(edit luck_a)
+    b.play_computer(edit luck_b)
+  }
+
+  proof_only(identical(a.round, b.round) and identical(luck_a, luck_b))
 }
 
 pub fn Hiding.picture(self) -> Picture {

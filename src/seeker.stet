@@ -69,6 +69,8 @@ pub fn choose_move(known: Knowledge, level: Level, edit rng: Rng) -> Move {
   suspicion = suspicion_from(known)
   var rated = List<(Move, F64)>()
   for (move, after) in options {
+    invariant every option in rated { yard.is_legal(known.latest().yard, option.0) }
+
     worth = if is_shortsighted {
       worth_now(after, suspicion.still)
     } else {

@@ -8,6 +8,7 @@ import ./hider
 import ./knowledge { Knowledge }
 import ./level { Level }
 import ./round { Round }
+import ./seeker
 import ./sight { Placing }
 import ./tips { Tips }
 import ./yard { Blocked, Move, Mover, Yard }
@@ -55,8 +56,26 @@ pub fn Seeking.cancel(edit self) {
   @tips.dismiss()
 }
 
+// Says that a tip has been paid for, and that what's aimed is a legal move.
+spec fn has_given_tip(before: Seeking, after: Seeking) -> Bool {
+  tips.is_charged_once(before.tips, after.tips)
+    and after.tips.request == :given
+    and after.aim is some(direction)
+    and yard.is_legal(after.round.known.latest().yard, Move { mover: after.selected, direction })
+    and if after.round.moves_made() == 19 {
+      seeker.uncovers_the_most(after.round.known, Move { mover: after.selected, direction })
+    }
+}
+
 // If the child is about to step, the answer waits until it has.
 pub fn Seeking.ask_for_tip(edit self) {
+  claim identical(@round, old @round) and @level == old @level
+  claim if @round.phase() is :seeker_to_move and (old @tips.left != 0 or old @tips.is_paid_for) {
+    has_given_tip(old self, self)
+  } else {
+    @selected == old @selected and @aim == old @aim and @tips.left == old @tips.left
+  }
+
   @tips.ask()
   @give_tip_if_due()
 }
@@ -131,6 +150,12 @@ pub fn Seeking.play_computer(edit self, edit rng: Rng) {
     identical(self, old self) and identical(rng, old rng)
   }
 
+  claim if was.phase() is :hider_to_step and old @tips.request == :waiting {
+    has_given_tip(old self, self)
+  } else {
+    @selected == old @selected and @aim == old @aim and @tips == old @tips
+  }
+
   if @round.phase() is not :hider_to_step { return }
   from = @round.placing()
   child = hider.choose_step(@round.known.latest().yard, from.child, @level, edit rng)
@@ -139,6 +164,53 @@ pub fn Seeking.play_computer(edit self, edit rng: Rng) {
   }
 
   @give_tip_if_due()
+}
+
+// A tip doesn't peek. It's the same in any two rounds that have looked alike, whatever their levels
+// and their luck, and whether it's given at once or after the child's step.
+pub fn a_tip_does_not_peek(
+  take a: Seeking,
+  take b: Seeking,
+  edit luck_a: Rng,
+  edit luck_b: Rng,
+) -> ProofOnly<Bool> {
+  claim result
+
+  a.ask_for_tip()
+  b.ask_for_tip()
+  a.play_computer(edit luck_a)
+  b.play_computer(edit luck_b)
+  proof_only(
+    if identical(a.round.known, b.round.known)
+        and a.tips.request == :given
+        and b.tips.request == :given {
+      a.selected == b.selected and a.aim == b.aim
+    }
+  )
+}
+
+// Whatever tips have been taken or asked for, the child's step, or else confirming the same move,
+// leaves the same round and the same luck.
+pub fn tips_change_no_luck(
+  take a: Seeking,
+  take b: Seeking,
+  luck: Rng,
+  is_confirmed: Bool,
+) -> ProofOnly<Bool> {
+  proved require identical(a.round, b.round), a.level == b.level
+  proved require if is_confirmed { a.selected == b.selected and a.aim == b.aim }
+  claim result
+
+  var luck_a = luck, luck_b = luck
+  if is_confirmed {
+    a.confirm(edit luck_a)
+    b.confirm(edit luck_b)
+  } else {
+    a.play_computer(edit luck_a)
+    b.play_computer(edit luck_b)
+  }
+
+  proof_only(identical(a.round, b.round) and identical(luck_a, luck_b))
 }
 
 pub fn Seeking.picture(self) -> Picture {

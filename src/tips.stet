@@ -1,5 +1,6 @@
 // Tips: what Hard would do in the player's place, and how many a round has left.
 import random { Rng }
+import ./geometry
 import ./grid { Square }
 import ./hider
 import ./knowledge { Knowledge }
@@ -18,6 +19,7 @@ pub type Tips {
   // Once a turn's tip is paid for, it can be had again for free.
   pub readonly is_paid_for: Bool = false,
 }
+  claim if @request == :waiting { @is_paid_for or @left != 0 }
 
 table allowance(level: Level) -> Size? {
   :easy   => none
@@ -26,6 +28,14 @@ table allowance(level: Level) -> Size? {
 }
 
 pub fn Tips.new(level: Level) -> Tips { Tips { left: allowance(level) } }
+
+// Says that `after` has paid for this turn's tip, and has paid only once.
+pub spec fn is_charged_once(before: Tips, after: Tips) -> Bool {
+  after.is_paid_for and match before.left {
+    some(count) if not before.is_paid_for => after.left is some(rest) and rest == count - 1
+    else => after.left == before.left
+  }
+}
 
 // A request costs nothing until it's granted.
 pub fn Tips.ask(edit self) {
@@ -47,16 +57,25 @@ pub fn Tips.end_turn(edit self) { (@request, @is_paid_for) = (none, false) }
 
 // This isn't given the Round, so it can't peek.
 pub fn move_for(known: Knowledge) -> Move {
+  claim yard.is_legal(known.latest().yard, result)
+  claim if known.looks.size / 2 == 19 { seeker.uncovers_the_most(known, result) }
+
   var dice = dice_for(known.latest().yard, known.looks.size)
   seeker.choose_move(known, :hard, edit dice)
 }
 
 pub fn spot_in(scene: Yard) -> Square {
+  claim geometry.visibility(scene, result) is not :plain
+
   var dice = dice_for(scene, 0)
   hider.choose_start(scene, edit dice)
 }
 
 pub fn step_from(child: Square, known: Knowledge) -> Square {
+  claim grid.is_step(child, result)
+    and geometry.visibility(known.latest().yard, result) is not :plain
+  claim hider.is_safe_if_possible(known.latest().yard, child, result)
+
   var dice = dice_for(known.latest().yard, known.looks.size)
   hider.choose_step(known.latest().yard, child, :hard, edit dice)
 }
