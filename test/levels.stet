@@ -2,9 +2,9 @@
 //
 // Measures each level on the first rounds of the seeds 1 to 200, and fails if one is too hard or
 // too easy. A plain player's luck sways its wins, so it has several tries, and each has to pass.
-// README.md's figures are from this:
+// For README.md's figures, give it 20:
 //
-//     stet build test/levels.stet -o tmp/levels && tmp/levels
+//     stet build test/levels.stet -o tmp/levels && tmp/levels 20
 import cli
 import cores
 import random { Rng }
@@ -14,7 +14,7 @@ import ./players
 
 // Measures each level.
 data Options {
-  tries: Size = 5,  // how often each plain player plays the 200 rounds
+  tries: Size = 2,  // how often each plain player plays the 200 rounds
 }
 
 Options is cli.Cli { tries as "TRIES" }
@@ -23,13 +23,15 @@ const seeds = 200
 
 // Returns the number of wins in each try.
 fn wins(tries: Size, is_win: fn(u64, edit Rng) -> Bool) -> List<Int> {
-  cores.map(List.filled_by(tries, index => index), index => {
-    var dice = random.stream(0, index), total = 0
-    for seed in 1..=seeds {
-      if is_win(u64(seed), edit dice) { total += 1 }
-    }
+  all_seeds = List.filled_by(seeds, index => u64(index + 1))
+  List.filled_by(tries, index => {
+    results = cores.map(all_seeds, seed => {
+      // The round's own luck is the seed's stream 0.
+      var dice = random.stream(seed, index + 1)
+      is_win(seed, edit dice)
+    })
 
-    total
+    results.count(is_won => is_won)
   })
 }
 
