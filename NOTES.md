@@ -26,16 +26,15 @@ None.
 - The child starts anywhere out of plain sight, and can never step into it.
 - The dog starts anywhere, and may share a square with anyone. Two lots of feet on one square look like one.
 - The hider, player or computer, sees the whole yard, including the dog.
-- A level changes only how well the computer plays and the number of tips. The deal is the same on all three, including where the dog and the computer's child start.
+- The deal is the same on every level, including where the dog and the computer's child start.
 - On Hard, a seed and the same moves give the round that they gave before there were levels.
 - On Hard, a child who never moves is found in at least three rounds out of four, on any square. Hard's own hider lasts against it in at least one round out of four.
-- The plain seeker puts the most shaded squares in plain sight, and breaks ties at random. The plain hider starts and steps at random, and avoids `!` whenever it can. On the first rounds of seeds 1 to 200, each wins at least 130 on Easy, and 80 to 110 on Medium.
+- On the first rounds of seeds 1 to 200, README.md's plain seeker and plain hider each win at least 130 on Easy, and 80 to 110 on Medium.
 - On those rounds, keeping still in either top corner wins fewer than the plain hider does, on every level. On Easy, a seeker who follows every tip wins more than the plain seeker.
-- A tip is what Hard would do in the player's place. A hider's tip avoids `!` whenever it can, and a seeker's 20th uncovers the most shaded squares.
-- A tip is paid for when it's first given in a turn, and choosing a spot is a turn. The screen calls it a tip until the player picks, aims, moves or presses Esc.
-- A tip that's asked for while the computer is about to play is given once it has played. The request lapses, at no cost, if the round ends first, or if the player picks, aims, moves or presses Esc. A seeker's Enter on an aimed move counts as moving, even if the move is then held or blocked. An Enter that does nothing leaves the request standing.
+- A tip is paid for when it's given. The screen calls it a tip until the player picks, aims, moves or takes the aim back. A replay doesn't show how many were left.
+- A request for a tip that's waiting for the computer to play lapses, at no cost, if the round ends first, or if the player picks, aims, moves or presses Esc. A seeker's Enter on an aimed move counts as moving, even if the move is then held or blocked. An Enter that does nothing leaves the request standing.
 - With no tips left, `t` says so at once, even while the computer is about to play.
-- The tally counts a round once, when it ends, with or without tips. It lasts until the program quits.
+- The tally counts a round once, when it ends, with or without tips.
 - An aim that's set while Mum and Dad are thinking is drawn at once, and the prompt judges it after their move. Until it's confirmed, the child is found or missed on its old square.
 - The shading starts on. It assumes nothing about how the child or the dog likes to move.
 - A `!` or a route's arrow moves to an upper corner of its square when the middle is taken.
