@@ -5,7 +5,7 @@ None.
 
 ## What must always hold
 1. The child is always on one real square, and gets there by legal steps, each confirmed on its own turn and never into plain sight. An aim isn't a step. The replay shows that very route.
-2. A square is shaded exactly when the child could be there, given everything seen so far.
+2. A square is shaded exactly when the child could be there, given everything seen so far. A bark counts as seen, here and below.
 3. Sheets hide everything, and towels show feet without saying whose.
 4. Nobody peeks, on any level. The computer seeker knows only what was seen, and a player who seeks is shown all of that and no more. Where the hider is aiming never changes the computer's move, or the luck of a seed.
 5. A turn moves one searcher one square, or one piece of washing one peg. Washing never overlaps or leaves its line.
@@ -13,11 +13,13 @@ None.
 7. No legal move would put more shaded squares in plain sight than the computer's 20th does, on any level.
 8. A tip is always a legal move, step or spot. A seeker's tip depends only on what's been seen, never on where the child really is.
 9. Asking for a tip never changes the luck. The same moves give the same round, with tips or without.
+10. A bark comes from the dog's real square.
+11. A whistle never changes the luck. With the same moves, the kid and the dog take the same steps.
 
 ## Other rules
 - A find takes plain sight, so feet aren't enough. The hider wins by lasting through the seeker's 20th move.
 - Keeping still counts as the secret step, for the dog too.
-- What's seen of the dog counts as knowledge. The seeker doesn't know where the dog is unless it's seen, and feet that the dog couldn't have reached must be the child's.
+- What's seen of the dog counts as knowledge. The seeker doesn't know where the dog is unless it's seen or it barks, and feet that the dog couldn't have reached must be the child's. So a bark can narrow the shading, at once and on later turns, and tips go by it too.
 - A hurried move waits for a second Enter when the child's step changes what's seen, since the shading counts every look.
 - The yard is 10 squares by 6, with a washing line between each two rows. Each line has a sheet, a towel and one more of either. A sheet is three pegs wide, and a towel two.
 - A sightline runs between the middles of two squares. Where it passes exactly between two pegs it takes the clearer one, so an edge alone doesn't block it. People and the dog block nothing.
@@ -34,6 +36,13 @@ None.
 - A tip is paid for when it's given. The screen calls it a tip until the player picks, aims, moves or takes the aim back. A replay doesn't show how many were left.
 - A request for a tip that's waiting for the computer to play lapses, at no cost, if the round ends first, or if the player picks, aims, moves or presses Esc. A seeker's Enter on an aimed move counts as moving, even if the move is then held or blocked. An Enter that does nothing leaves the request standing.
 - With no tips left, `t` says so at once, even while the computer is about to play.
+- A whistle doesn't end a request for a tip. If it brings on the child's step, the tip that was waiting is given after the dog's answer, and takes it into account. It's that request which is paid for, and which changes the pick and the aim.
+- A tip that was given before a whistle stays aimed, and is still called a tip. Asking again is free, and may give another move.
+- A whistle that's used up doesn't bring on the child's step, and says that it's used up even if the dog is in plain sight.
+- Whether the dog is "right there" goes by the real sightlines, and not by a preview's. Feet aren't enough.
+- The latest answer to `w` stays on the screen until the player's next move is made.
+- "woof" is in the upper half of its square, in front of the hem of any washing, and some of that hem still shows.
+- The replay tells only of a whistle that the dog barked at. It has the shading as it was after the bark, and draws the dog itself in place of "woof".
 - The tally counts a round once, when it ends, with or without tips.
 - An aim that's set while Mum and Dad are thinking is drawn at once, and the prompt judges it after their move. Until it's confirmed, the child is found or missed on its old square.
 - The shading starts on. It assumes nothing about how the child or the dog likes to move.
