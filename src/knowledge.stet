@@ -8,8 +8,14 @@ import ./yard { Move, Yard }
 
 pub type Event = start | seeker_moved(Move) | hider_stepped
 
-// The searchers look around after each event.
-pub data Look { event: Event, yard: Yard, sight: Sight, seen: Sighting }
+// The searchers look around after each event. If they then whistle, `bark` is where the dog answers
+// from. A whistle isn't an event, since nobody moves.
+pub data Look { event: Event, yard: Yard, sight: Sight, seen: Sighting, bark: Square? = none }
+
+// Says that this placing would have looked and sounded just so.
+spec fn agrees(placing: Placing, look: Look) -> Bool {
+  sighting(look.sight, placing) == look.seen and (look.bark is none or look.bark == placing.dog)
+}
 
 // Says that the child and the dog can get from one placing to the other during this event.
 pub spec fn can_follow(before: Placing, event: Event, after: Placing) -> Bool {
@@ -23,7 +29,7 @@ pub spec fn can_follow(before: Placing, event: Event, after: Placing) -> Bool {
 // Says that `route`, which has a placing for each look, is legal and would have looked just so.
 pub spec fn explains(route: [Placing], looks: [Look]) -> Bool {
   route.size == looks.size
-    and every at in 0..looks.size { sighting(looks[at].sight, route[at]) == looks[at].seen }
+    and every at in 0..looks.size { agrees(route[at], looks[at]) }
     and every at in 1..looks.size { can_follow(route[at - 1], looks[at].event, route[at]) }
 }
 
@@ -31,7 +37,7 @@ pub spec fn explains(route: [Placing], looks: [Look]) -> Bool {
 // the code's proof needs, and the lemmas at the end of this file tie it to `explains`.
 spec fn fits(now: Placing, looks: [Look]) -> Bool {
   last = looks.last() else return false
-  sighting(last.sight, now) == last.seen
+  agrees(now, last)
     and (looks.size == 1 or any before: Placing {
       can_follow(before, last.event, now) and fits(before, looks[..looks.size - 1])
     })
@@ -58,13 +64,25 @@ pub fn Knowledge.learn(edit self, look: Look) {
   @looks.push(look)
 }
 
+// Adds a bark to the latest look.
+pub fn Knowledge.hear(edit self, bark: Square) {
+  proved require @latest().bark is none
+  claim @looks == (old @looks)[..@looks.size - 1] + [Look { ..(old self).latest(), bark }]
+  claim @looks.size == old @looks.size
+
+  look = Look { ..@latest(), bark }
+  @placings = matching(@placings, look)
+  @looks[@looks.size - 1] = look
+}
+
 fn matching(placings: Set<Placing>, look: Look) -> Set<Placing> {
   claim every placing: Placing {
-    result.has(placing) == (placings.has(placing) and sighting(look.sight, placing) == look.seen)
+    result.has(placing) == (placings.has(placing) and agrees(placing, look))
   }
 
   var kept = Set<Placing>()
   for placing in placings {
+    if look.bark is some(square) and placing.dog != square { continue }
     if sighting(look.sight, placing) == look.seen { kept.add(placing) }
   }
 

@@ -36,3 +36,18 @@ test "seeing the dog later says whose the earlier feet were" {
   known.learn(look_at(towel_yard(), :hider_stepped, at(7, 2), at(0, 0)))
   expect known.shading() == Set.of([at(7, 2)])
 }
+
+test "a bark from elsewhere says that the feet are the child's, and a bark from them doesn't" {
+  (dog, shaded) = each((at(0, 5), 1), (at(4, 1), 41))
+  var known = Knowledge.new(look_at(towel_yard(), :start, at(4, 1), dog))
+  known.hear(dog)
+  expect known.shading().size == shaded and known.shading().has(at(4, 1))
+}
+
+test "a bark says whose the feet are on a later turn, if the dog couldn't have reached them" {
+  (dog, shaded) = each((at(0, 5), 1), (at(7, 2), 41))
+  var known = Knowledge.new(look_at(towel_yard(), :start, at(7, 2), dog))
+  known.hear(dog)
+  known.learn(look_at(towel_yard(), :hider_stepped, at(7, 1), dog))
+  expect known.shading().size == shaded and known.shading().has(at(7, 1))
+}

@@ -9,6 +9,9 @@ pub const turns = 20
 pub type Phase = seeker_to_move | hider_to_step | found | stayed_hidden
 pub type Refusal = out_of_turn | too_far | in_plain_sight
 
+// What comes of trying to whistle.
+pub type Whistle = answered | not_needed | used_up
+
 // `route` has the real placing at each of the seeker's looks.
 pub type Round { pub readonly known: Knowledge, pub readonly route: List<Placing> }
   // The child and the dog have moved legally, and the seeker was told the truth about them.
@@ -133,6 +136,17 @@ pub fn Round.step(edit self, to: Placing) {
   if next.seen.child is not none { fail Refusal.in_plain_sight }
   @known.learn(next)
   @route.push(to)
+}
+
+pub fn Round.has_whistled(self) -> Bool { @known.looks.any(each => each.bark is not none) }
+
+// Has the dog bark, unless it has already in this round, or it's in plain sight.
+pub fn Round.whistle(edit self) -> Whistle {
+  if @has_whistled() { return :used_up }
+  if @phase() is not :seeker_to_move { fail Refusal.out_of_turn }
+  if @known.latest().seen.dog is not none { return :not_needed }
+  @known.hear(@placing().dog)
+  :answered
 }
 
 // A seeker who trusts the shading is never looking in the wrong place.

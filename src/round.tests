@@ -50,9 +50,30 @@ test "the hider wins after the twentieth move, unless that move finds the child"
   expect round.phase() == ending and round.moves_made() == 20
 }
 
+test "the dog barks from its own square, once a round, and only on the seeker's turn" {
+  var round = behind_a_sheet()
+  round.seek(slide(2, :left))
+  expect round.whistle() fails Refusal.out_of_turn
+  round.step(Placing { child: at(4, 2), dog: at(8, 5) })
+  expect round.whistle() == :answered
+  expect round.known.looks.map(look => look.bark) == [none, none, at(8, 5)]
+  expect round.phase() is :seeker_to_move and round.moves_made() == 1
+
+  round.seek(slide(2, :right))
+  round.step(round.placing())
+  expect round.whistle() == :used_up and round.known.latest().bark is none
+}
+
+test "a dog in plain sight needs no whistle, but its feet aren't enough" {
+  (dog, outcome) = each((at(1, 0), Whistle.not_needed), (at(4, 1), Whistle.answered))
+  var round = Round.new(sketched(["SSS.tt"], at(4, 0), at(0, 0)), Placing { child: at(9, 5), dog })
+  expect round.whistle() == outcome and round.has_whistled() == (outcome is :answered)
+}
+
 // Returns the end of every whole route that could have given these looks, by trying them all.
 fn possible_ends(looks: [Look], from: Placing) -> List<Square> {
   if sight.sighting(sight.sight_in(looks[0].yard), from) != looks[0].seen { return [] }
+  if looks[0].bark is not none and looks[0].bark != from.dog { return [] }
   if looks.size == 1 { return [from.child] }
   if looks[1].event is not :hider_stepped { return possible_ends(looks[1..], from) }
   near_child = grid.squares().filter(square => square.distance(from.child) <= 1)
@@ -64,6 +85,7 @@ fn possible_ends(looks: [Look], from: Placing) -> List<Square> {
 
 test "the shading matches a search of every route, after a turn and a half" {
   var rng = random.new(each(0..4))
+  whistles_on = each(0, 1, 2)  // The third turn never comes.
   scene = yard.deal(edit rng)
 
   // They start behind a towel if they can, where there's most to work out.
@@ -73,6 +95,7 @@ test "the shading matches a search of every route, after a turn and a half" {
     .sorted_by(square => -view.at(square).rank)
   var round = Round.new(scene, Placing { child: spots[0], dog: spots[rng.below(3)] })
   while round.route.size < 4 and not round.is_over() {
+    if round.moves_made() == whistles_on { _ = round.whistle() }
     options = round.known.latest().yard.options()
     round.seek(options[rng.below(options.size)].0)
     if round.route.size == 2 and not round.is_over() { round.step(round.placing()) }
