@@ -2,7 +2,7 @@
 //
 // A square is five cells wide and two tall, with a row for the washing line between squares.
 // Whoever stands on it is in the middle of its lower row, and shading is at that row's ends. A
-// mark goes in the middle too, or in an upper corner if that's taken.
+// mark goes in the middle too, or in an upper corner if that's taken. A bark is in the upper row.
 import extra/tui { Color, Frame, Style }
 import ./grid { Direction, Square }
 import ./knowledge { Look }
@@ -22,6 +22,7 @@ pub data Picture {
   child: Square? = none,
   dog: Square? = none,
   feet: List<Square> = [],
+  bark: Square? = none,
   shaded: Set<Square> = Set(),
   selected: Mover? = none,
   is_players_child: Bool = false,
@@ -31,9 +32,10 @@ pub data Picture {
   trail: Map<Square, Direction> = Map(),
 }
 
-// Shows just what the searchers saw.
+// Shows just what the searchers saw and heard.
 pub fn Picture.of(look: Look) -> Picture {
-  Picture { yard: look.yard, child: look.seen.child, dog: look.seen.dog, feet: look.seen.feet }
+  seen = look.seen
+  Picture { yard: look.yard, child: seen.child, dog: seen.dog, feet: seen.feet, bark: look.bark }
 }
 
 fn Picture.has_figure(self, square: Square) -> Bool {
@@ -127,6 +129,7 @@ pub fn draw(edit frame: Frame, picture: Picture) {
   }
 
   if picture.dog is some(dog) { draw_dog(edit frame, picture, dog) }
+  if picture.bark is some(bark) { draw_bark(edit frame, picture.yard, bark) }
 }
 
 fn draw_fence(edit frame: Frame) {
@@ -224,6 +227,14 @@ fn draw_dog(edit frame: Frame, picture: Picture, dog: Square) {
   (x, y) = middle(dog)
   has_company = picture.child == dog or picture.yard.mum == dog or picture.yard.dad == dog
   frame.put(x - 1, if has_company { y - 1 } else { y }, "dog", dog_style)
+}
+
+// This leaves one cell of the row, on the side where a towel's fringe would still show.
+fn draw_bark(edit frame: Frame, scene: Yard, bark: Square) {
+  (x, y) = middle(bark)
+  is_under_an_end =
+    scene.washing.any(piece => piece.line == bark.row - 1 and piece.end() == bark.column + 1)
+  frame.put(if is_under_an_end { x - 1 } else { x - 2 }, y - 1, "woof", dog_style)
 }
 
 fn draw_figure(edit frame: Frame, square: Square, figure: Str, style: Style) {

@@ -85,3 +85,25 @@ test "every warning and arrow shows on its own square, and hides nobody" (
     expect after.squares_with(name) == before.squares_with(name)
   }
 }
+
+test "a bark shows on its own square, and all else that was there still shows" (seed: u32) {
+  var rng = random.new(seed)
+  scene = yard.deal(edit rng)
+  for bark in grid.squares() {
+    quiet = Picture {
+      yard: scene,
+      feet: [bark].filter(_ => rng.chance(0.5)),
+      shaded: Set.of([bark].filter(_ => rng.chance(0.5))),
+    }
+
+    (before, after) = (drawn(quiet), drawn(Picture { ..quiet, bark }))
+    expect Screen.new("\n{after.join("\n")}").squares_with("woof") == [bark]
+
+    (x, y) = middle(bark)
+    for row in 0..height { expect row == y - 1 or after[row] == before[row] }
+    for hem in ['█', '╵'] {
+      expect after[y - 1].char_list()[x - 2..=x + 2].has(hem)
+        == before[y - 1].char_list()[x - 2..=x + 2].has(hem)
+    }
+  }
+}
