@@ -7,7 +7,7 @@ import ./grid { Direction, Square }
 import ./hider
 import ./knowledge { Knowledge }
 import ./level { Level }
-import ./round { Round }
+import ./round { Round, Whistle }
 import ./seeker
 import ./sight { Placing }
 import ./tips { Tips }
@@ -19,6 +19,9 @@ pub type Seeking {
   pub readonly tips: Tips,
   pub readonly selected: Mover = :searcher(:mum),
   pub readonly aim: Direction? = none,
+
+  // What came of the latest try at whistling, since the last move.
+  pub readonly whistled: Whistle? = none,
 }
 
 pub fn Seeking.new(level: Level, edit rng: Rng) -> Seeking {
@@ -121,7 +124,7 @@ pub fn Seeking.confirm(edit self, edit rng: Rng) {
 
   // After a refusal the aim stays, so the prompt goes on saying what's in the way.
   @round.seek(Move { mover: @selected, direction }) catch _ { return }
-  @aim = none
+  (@aim, @whistled) = (none, none)
   @tips.end_turn()
 }
 
@@ -157,13 +160,25 @@ pub fn Seeking.play_computer(edit self, edit rng: Rng) {
   }
 
   if @round.phase() is not :hider_to_step { return }
+  @step_child(edit rng)
+  @give_tip_if_due()
+}
+
+fn Seeking.step_child(edit self, edit rng: Rng) {
   from = @round.placing()
   child = hider.choose_step(@round.known.latest().yard, from.child, @level, edit rng)
   @round.step(Placing { child, dog: hider.wander(from.dog, edit rng) }) catch _ {
     panic("the computer steps legally")
   }
+}
 
-  @give_tip_if_due()
+// Whistles for the dog, after the child's step if that's due. A tip that was waiting for the step
+// comes last, so that it can go by the bark.
+pub fn Seeking.whistle(edit self, edit rng: Rng) {
+  is_step_taken = @round.phase() is :hider_to_step and not @round.has_whistled()
+  if is_step_taken { @step_child(edit rng) }
+  @whistled = @round.whistle() catch _ { return }
+  if is_step_taken { @give_tip_if_due() }
 }
 
 // A tip doesn't peek. It's the same in any two rounds that have looked alike, whatever their levels

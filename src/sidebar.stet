@@ -1,4 +1,5 @@
-// The column beside the board: the tips, how far the round has gone, and what the marks mean.
+// The column beside the board: the whistle, the tips, how far the round has gone, and what the
+// marks mean.
 import extra/term_ui as ui
 import extra/tui { Color, Run, Style }
 import ./board { Picture }
@@ -8,12 +9,16 @@ import ./tips { Request, Tips }
 
 pub const width = 27
 
-// This shows on both white and black, which a theme's own yellow may not.
+// These show on both white and black, which a theme's own yellow and cyan may not.
 const bar_color: Color = :numbered(136)
+pub const key_style = Style { color: :numbered(30), bold: true }
 
-pub fn show(heading: Str, tips: Tips?, moves_made: Int, picture: Picture) {
+pub const notice_style = Style { bold: true, reverse: true }
+
+pub fn show(heading: Str, has_whistled: Bool?, tips: Tips?, moves_made: Int, picture: Picture) {
   ui.column(width: :fixed(width), () => {
     ui.label(" {heading}", style: Style { bold: true })
+    if has_whistled is some(is_used_up) { show_whistle(is_used_up) }
     if tips is some(supply) { show_tips(supply) } else { ui.label("") }
     ui.label(" {(round.turns - moves_made).with_noun("move", "moves")} until supper")
     ui.styled_text([
@@ -25,12 +30,17 @@ pub fn show(heading: Str, tips: Tips?, moves_made: Int, picture: Picture) {
   })
 }
 
+// The key is here because the seeker's row of keys is full.
+fn show_whistle(is_used_up: Bool) {
+  ui.styled_text([
+    Run { text: " w", style: key_style },
+    Run { text: if is_used_up { " whistle: used up" } else { " whistle: ready" } },
+  ])
+}
+
 fn show_tips(supply: Tips) {
   ui.label(if supply.left is some(count) { " Tips left: {count}" } else { " Tips left: unlimited" })
-  ui.styled_text([
-    Run { text: " " },
-    Run { text: notice(supply.request), style: Style { bold: true, reverse: true } },
-  ])
+  ui.styled_text([Run { text: " " }, Run { text: notice(supply.request), style: notice_style }])
 }
 
 table notice(request: Request?) -> Str {

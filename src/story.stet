@@ -2,6 +2,7 @@
 // seen.
 import ./board
 import ./knowledge { Look }
+import ./round { Whistle }
 
 pub fn tell(look: Look) -> Text { "{what_happened(look)} {what_was_seen(look)}" }
 
@@ -9,6 +10,12 @@ pub fn tell(look: Look) -> Text { "{what_happened(look)} {what_was_seen(look)}" 
 pub fn tell_turn(looks: [Look]) -> List<Text> {
   count = if looks.last()?.event == :hider_stepped { 2 } else { 1 }
   looks.last_items(count).map(look => tell(look))
+}
+
+pub table tell_whistle(whistle: Whistle) -> Str {
+  :answered   => "You whistle, and the dog barks."
+  :not_needed => "The dog is right there."
+  :used_up    => "You've had your whistle."
 }
 
 fn what_happened(look: Look) -> Text {

@@ -1,13 +1,14 @@
 // What the screen shows, and what each key does.
 import random { Rng }
 import extra/term_ui as ui
-import extra/tui { Color, Key, Run, Style }
+import extra/tui { Key, Run, Style }
 import ./app { App, Side }
 import ./board { Picture }
 import ./grid { Direction }
 import ./hiding { Choosing, Hiding }
 import ./level { Level }
 import ./replay { Replay }
+import ./round { Whistle }
 import ./rules
 import ./seeking { Seeking }
 import ./sidebar
@@ -24,16 +25,15 @@ const replay_pace = 400ms
 const min_columns = 80
 const min_rows = 24
 
-// This shows on both white and black, which a theme's own cyan may not.
-const key_color: Color = :numbered(30)
-
 // What's on the screen during a round.
 data Page {
   heading: Text,
+  has_whistled: Bool? = none,
   tips: Tips? = none,
   picture: Picture,
   moves_made: Int,
   news: List<Text>,
+  whistled: Whistle? = none,
   prompt: Text,
   keys: List<(Text, Text)>,
 }
@@ -157,21 +157,33 @@ fn show_page(take page: Page, level: Level, shows_shading: Bool) {
       board.draw(edit frame, page.picture)
     })
 
-    sidebar.show(page.heading, page.tips, page.moves_made, page.picture)
+    sidebar.show(page.heading, page.has_whistled, page.tips, page.moves_made, page.picture)
   })
 
-  ui.column(height: :fixed(2), () => {
-    for line in page.news { ui.label(" {line}") }
-  })
-
+  show_news(page.news, page.whistled)
   ui.label(" {page.prompt}", style: Style { bold: true })
   show_keys(page.keys + [("s", "shading"), ("?", "rules"), ("q", "quit")])
+}
+
+// A turn's news can take both rows, so the whistle goes beside the first, which is the shorter.
+fn show_news(news: [Text], whistled: Whistle?) {
+  ui.column(height: :fixed(2), () => {
+    for index, line in news {
+      ui.row(() => {
+        ui.label(" {line}")
+        if index == 0 and whistled is some(whistle) {
+          ui.spacer()
+          ui.label(" {story.tell_whistle(whistle)} ", style: sidebar.notice_style)
+        }
+      })
+    }
+  })
 }
 
 fn show_keys(keys: [(Text, Text)]) {
   var runs = List<Run>()
   for (key, action) in keys {
-    runs.push(Run { text: " {key}", style: Style { color: key_color, bold: true } })
+    runs.push(Run { text: " {key}", style: sidebar.key_style })
     runs.push(Run { text: " {action} ", style: Style { dim: true } })
   }
 
@@ -183,20 +195,22 @@ fn seeking_page(game: Seeking) -> Page {
 
   Page {
     heading: "You're seeking",
+    has_whistled: game.round.has_whistled(),
     tips: game.tips,
     picture: game.picture(),
     moves_made: game.round.moves_made(),
     news: story.tell_turn(game.round.known.looks),
+    whistled: game.whistled,
     prompt: game.prompt(),
     keys: [("1 2 a-o Tab", "pick"), ("arrows", "aim"), ("Enter", "move"), ("t", "tip")],
   }
 }
 
 // The seeker's page depends only on what's been seen, on what the player has picked and aimed, and
-// on their tips.
+// on what they've been told of their tips and their whistle.
 pub proof fn the_seekers_page_gives_nothing_away(a: Seeking, b: Seeking) {
   require identical(a.round.known, b.round.known), a.selected == b.selected, a.aim == b.aim
-  require a.tips == b.tips
+  require a.tips == b.tips, a.whistled == b.whistled
 
   claim if seeking_page(a) returns one and seeking_page(b) returns other { identical(one, other) }
 }
@@ -207,6 +221,7 @@ fn handle_seeking(edit game: Seeking, edit rng: Rng) {
   }
 
   if is_letter_pressed('t') { game.ask_for_tip() }
+  if is_letter_pressed('w') { game.whistle(edit rng) }
   if ui.is_pressed(:tab) { game.select_next(1) }
   if ui.is_pressed(:tab, mods: :shift) { game.select_next(-1) }
   if pressed_arrow() is some(direction) { game.aim_at(direction) }

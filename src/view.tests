@@ -594,6 +594,7 @@ table Input   | keys: Str {
   rematch     | "r"
   swap        | "x"
   tip         | "t"
+  whistle     | "w"
 }
 
 test "whatever is typed, nothing panics or is cut off" {
@@ -952,4 +953,95 @@ test "the same moves give the same round, whenever tips are asked for" {
   }
 
   expect asking.outcome() == silent.outcome()
+}
+
+const barks = "You whistle, and the dog barks."
+const right_there = "The dog is right there."
+const had_it = "You've had your whistle."
+
+fn woofs_on(text: Str) -> List<Square> { Screen.new(text).squares_with("woof") }
+
+test "a whistle marks the dog's square, costs nothing and is had only once" {
+  var player = Player.seeking(7, :medium)
+  expect player.screen().contains("w whistle: ready") and not player.screen().contains("woof")
+  first = player.press(each("w", "W"))
+  expect woofs_on(first) == [at(5, 3)] and first.contains(barks)
+  expect first.contains("20 moves") and first.contains("Tips left: 3")
+  expect first.contains("Mum is picked") and first.contains("w whistle: used up")
+
+  again = player.press("w")
+  expect again.contains(had_it) and not again.contains(barks) and woofs_on(again) == [at(5, 3)]
+  expect woofs_on(player.press("s")) == [at(5, 3)] and woofs_on(player.wait(10s)) == [at(5, 3)]
+
+  // Neither a blocked move nor a preview is a move that's made.
+  for keys in ["{arrow_keys(:down)}\r", "m{left}", escape, "??"] {
+    expect woofs_on(player.press(keys)) == [at(5, 3)]
+  }
+}
+
+test "a whistle leaves the preview alone, and the move takes the mark away" {
+  var player = Player.seeking(7, :medium)
+  aimed = player.press("m{left}w")
+  expect woofs_on(aimed) == [at(5, 3)] and aimed.contains("Sheet M would go left")
+  expect aimed.contains("┣▐█████‹M›█████▌─────")
+
+  moved = player.press("\r")
+  expect moved.contains("Sheet M slid left") and moved.contains("w whistle: used up")
+  expect not moved.contains("woof") and not moved.contains(barks)
+}
+
+test "a whistle brings on the child's step, and the dog answers from where it has wandered to" {
+  var player = Player.seeking(2, :medium)
+  expect player.seekers_game().round.placing().dog == at(4, 2)
+  screen = player.press("m{left}\rw")
+  expect screen.contains("Towel M slid left") and screen.contains("secret step")
+  expect woofs_on(screen) == [at(4, 1)] and screen.contains(barks) and screen.contains("19 moves")
+  expect player.wait(10s) == screen and player.looks() == 3
+}
+
+test "if the step brings the dog into plain sight, the whistle is kept" {
+  var player = Player.seeking(7, :medium)
+  screen = player.press("m{left}\rw")
+  expect screen.contains("secret step") and Screen.new(screen).squares_with("dog") == [at(5, 4)]
+  expect screen.contains(right_there) and not screen.contains("woof")
+  expect screen.contains("w whistle: ready") and player.press("w") == screen
+  expect not player.press("m{right}\r").contains(right_there)
+}
+
+test "a whistle that's used up doesn't hurry the step, even if the dog is then in plain sight" {
+  var player = Player.seeking(7, :medium)
+  _ = (player.press("wm{left}\r"), player.wait(computer_pause - 1ms))
+  expect player.press("w").contains(had_it) and player.looks() == 2
+  expect Screen.new(player.wait(1ms)).squares_with("dog") == [at(5, 4)]
+  expect player.press("w").contains(had_it) and not player.screen().contains(right_there)
+}
+
+test "each round has one whistle on every level, whether or not the last was used" {
+  var player = Player.seeking(2, each(Level.all))
+  _ = (player.press(each("w", "")), player.play_idly())
+  expect player.press("r").contains("w whistle: ready") and not player.screen().contains("woof")
+  expect player.press("w").contains(barks) and player.press("w").contains(had_it)
+}
+
+test "w does nothing on the title screen, to a hider, in a replay or on the rules" {
+  var player = Player.launched(7)
+  for (keys, stage) in [("", "play the hider"), ("2", "Hide here?"), ("\r", "thinking")] {
+    screen = player.press(keys)
+    expect screen.contains(stage) and not screen.contains("whistle")
+    expect player.press("w") == screen
+  }
+
+  expect player.wait(computer_pause).contains("Keep still?")
+  expect player.screen() == player.press("w")
+  _ = player.keep_still()
+  expect player.screen() == player.press("w")
+  expect player.press("x?") == player.press("w") and player.press("?").contains("whistle: ready")
+}
+
+test "a tip that's paid for stays aimed through a whistle, and is still free" {
+  var player = Player.seeking(7, :medium)
+  screen = player.press("tw")
+  expect screen.contains(barks) and screen.contains("Sheet M would go left")
+  expect screen.contains(is_a_tip) and screen.contains("Tips left: 2")
+  expect player.press("{escape}t").contains(is_a_tip) and player.screen().contains("Tips left: 2")
 }
