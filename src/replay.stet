@@ -69,6 +69,9 @@ pub fn Replay.forward(edit self) {
 
 pub fn Replay.looks_so_far(self) -> [Look] { @round.known.looks[..@at + 1] }
 
+// Says whether the dog barked at the moment that's shown.
+pub fn Replay.has_bark(self) -> Bool { @round.known.looks[@at].bark is not none }
+
 pub fn Replay.moves_made(self) -> Int { (@at + 1) / 2 }
 
 pub fn Replay.picture(self) -> Picture {

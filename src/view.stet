@@ -283,6 +283,7 @@ fn replay_page(ended: Replay, side: Side) -> Page {
     picture: Picture { ..ended.picture(), is_players_child: side is :hider },
     moves_made: ended.moves_made(),
     news: story.tell_turn(ended.looks_so_far()),
+    whistled: if ended.has_bark() { :answered } else { none },
     prompt: match (side, is_found) {
       (:seeker, true) => "You win! You found the kid in {moves}."
       (:seeker, false) => "Supper time, and the kid is still hidden. You lose."

@@ -1045,3 +1045,42 @@ test "a tip that's paid for stays aimed through a whistle, and is still free" {
   expect screen.contains(is_a_tip) and screen.contains("Tips left: 2")
   expect player.press("{escape}t").contains(is_a_tip) and player.screen().contains("Tips left: 2")
 }
+
+// Returns each screen of the replay, from its start to its end.
+fn Player.replay_screens(edit self) -> List<Text> {
+  var screens: List<Text> = [@press(left.repeat(2 * round.turns))]
+  while @press(right) != screens[screens.size - 1] { screens.push(@screen()) }
+  screens
+}
+
+test "the replay tells of a whistle at its moment, and has the same steps as without it" {
+  (before, moment) = each(("", 0), ("m{left}\r", 2))
+  var whistling = Player.seeking(2, :medium), silent = Player.seeking(2, :medium)
+  live = whistling.press("{before}w")
+  _ = (silent.press(before), silent.wait(computer_pause))
+  _ = (whistling.press("1"), whistling.play_idly(), silent.press("1"), silent.play_idly())
+
+  (told, untold) = (whistling.replay_screens(), silent.replay_screens())
+  expect told.size == untold.size and told.size == silent.looks()
+  for step, screen in told {
+    for figure in ["Kid", "dog"] {
+      expect Screen.new(screen).squares_with(figure)
+        == Screen.new(untold[step]).squares_with(figure)
+    }
+
+    expect screen.contains(barks) == (step == moment) and not untold[step].contains("whistle")
+  }
+
+  expect Screen.new(told[moment]).squares_with("dog") == woofs_on(live)
+  expect whistling.press("w") == told[told.size - 1]
+  expect whistling.press("r") == silent.press("r") and silent.screen().contains("whistle: ready")
+}
+
+test "the replay doesn't tell of a whistle that wasn't needed" {
+  var player = Player.seeking(7, :medium)
+  expect player.press("m{left}\rw").contains(right_there)
+  _ = (player.press("1"), player.play_idly())
+  expect player.replay_screens().all(screen => {
+    not screen.contains("whistle") and not screen.contains(right_there)
+  })
+}
