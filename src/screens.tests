@@ -47,11 +47,13 @@ pub fn Reasoner.allow_a_step(edit self) {
 pub fn Reasoner.study(edit self, screen: Screen) {
   (feet, dogs, hidden) =
     (screen.squares_with("┘ └"), screen.squares_with("dog"), screen.squares_with("·"))
+  barks = screen.squares_with("woof")
   @placings.retain(placing => {
     Placing { child, dog } = placing
     (hidden.has(child) or feet.has(child))
       and (if dogs.is_empty() { hidden.has(dog) or feet.has(dog) } else { dogs == [dog] })
       and feet.all(square => square == child or square == dog)
+      and barks.all(square => square == dog)
   })
 }
 

@@ -1084,3 +1084,125 @@ test "the replay doesn't tell of a whistle that wasn't needed" {
     not screen.contains("whistle") and not screen.contains(right_there)
   })
 }
+
+// Has the player make Hard's move.
+fn Player.play_well(edit self, edit rng: Rng) {
+  move = seeker.choose_move(@seekers_game().round.known, :hard, edit rng)
+  _ = @press("{board.label(move.mover)}{arrow_keys(move.direction)}\r")
+}
+
+test "after a whistle, the shading is just what could be worked out, in the round and its replay" {
+  set_time_limit(120s)
+  var narrowings = 0
+  for seed in 0..8 {
+    var player = Player.seeking(u64(seed), :easy), rng = random.new(seed), reasoner = Reasoner.new()
+    var shadings = List<List<Square>>()
+    while player.state.stage is :seeking(_) {
+      is_step_due = player.seekers_game().round.phase() is :hider_to_step
+      unheard = Screen.new(player.screen())
+
+      // A bark says the most when there are feet to be seen.
+      if not is_step_due and unheard.squares_with(board.feet_glyph).size == 1 {
+        _ = player.press("w")
+      }
+
+      screen = Screen.new(player.screen())
+      reasoner.study(screen)
+      expect screen.squares_with("░") == reasoner.possible_squares()
+      expect screen.squares_with("░").has(player.seekers_game().round.placing().child)
+      if screen.squares_with("░") != unheard.squares_with("░") { narrowings += 1 }
+      shadings.push(screen.squares_with("░"))
+
+      if is_step_due {
+        _ = player.wait(computer_pause)
+        reasoner.allow_a_step()
+      } else {
+        player.play_well(edit rng)
+      }
+    }
+
+    replayed = player.replay_screens().map(text => Screen.new(text).squares_with("░"))
+    expect replayed[..replayed.size - 1] == shadings
+  }
+
+  expect narrowings > 0
+}
+
+test "a tip that's waiting for the step is given after the bark, just as if it was asked for then" {
+  set_time_limit(120s)
+  var changed_tips = 0
+  for seed in 0..8 {
+    var player = Player.seeking(u64(seed), :easy), rng = random.new(seed)
+    player.play_well(edit rng)
+    while player.state.stage is :seeking(game) {
+      var early = copy game, late = copy game
+      var early_luck = copy player.state.rng, late_luck = copy player.state.rng
+      early.ask_for_tip()
+      early.whistle(edit early_luck)
+      late.whistle(edit late_luck)
+      late.ask_for_tip()
+      expect seeking_page(early) == seeking_page(late) and early.tips.request == :given
+
+      _ = (player.wait(computer_pause), player.press("t"))
+      if player.seekers_game().picture().yard != early.picture().yard { changed_tips += 1 }
+      player.play_well(edit rng)
+    }
+  }
+
+  expect changed_tips > 0
+}
+
+test "with the same moves, the child and the dog take the same steps, whenever w is pressed" {
+  set_time_limit(120s)
+  var rounds_with_a_bark = 0
+  level = each(Level.all)
+  for seed in 0..3 {
+    var whistling = Player.seeking(u64(seed), level), silent = Player.seeking(u64(seed), level)
+    var rng = random.new(seed), barks_heard = 0
+    while silent.state.stage is :seeking(game) {
+      options = game.round.known.latest().yard.options()
+      move = options[rng.below(options.size)].0
+      for keys in ["", "{board.label(move.mover)}{arrow_keys(move.direction)}\r"] {
+        _ = (whistling.press(keys), silent.press(keys))
+        if rng.below(6) == 0 and whistling.press("w").contains(barks) { barks_heard += 1 }
+      }
+
+      _ = (whistling.wait(computer_pause), silent.wait(computer_pause))
+    }
+
+    ((looks, route, luck), (_, silent_route, silent_luck)) = (whistling.outcome(), silent.outcome())
+    expect route == silent_route and luck == silent_luck
+    expect looks.count(look => look.bark is not none) == barks_heard and barks_heard <= 1
+    for step, look in looks { expect look.bark is none or look.bark == route[step].dog }
+    rounds_with_a_bark += barks_heard
+  }
+
+  expect rounds_with_a_bark > 0
+}
+
+test "a bark gives away nothing of the unseen child, even on the dog's square" {
+  dog = [at(4, 3), at(4, 4)]
+  frames = [dog, [at(9, 5); 2]].map(child => {
+    var player = Player.new(1)
+    player.state.stage = :seeking(Seeking.of(looks_along(child, dog)[2], :hard))
+    expect woofs_on(player.press("wt")) == [at(4, 4)]
+    player.frame().runs()
+  })
+
+  expect frames[0] == frames[1]
+}
+
+test "each answer to w fits beside the longest news, and isn't faint" {
+  theme = each(Theme.all)
+  (dog, keys, news, answer) = each(
+    (at(9, 5), "w", "Ready or not, here we come! Nobody to be seen.", barks),
+    (at(9, 5), "ww", "Ready or not, here we come! Nobody to be seen.", had_it),
+    (at(0, 0), "w", "Ready or not, here we come! Only the dog to be seen.", right_there),
+  )
+
+  var player = Player.new(1)
+  player.state.stage = :seeking(Seeking.of(looks_along([at(4, 4)], [dog])[0], :hard))
+  screen = player.press(keys)
+  expect screen.contains(news) and screen.contains(answer) and not screen.contains("…")
+  expect faint_glyphs(player.frame(), theme).keys() == []
+}
