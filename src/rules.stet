@@ -13,15 +13,23 @@ const paragraphs: List<Text> = [
 
 const levels_and_tips = "The level sets how well the computer plays, and how many tips you get: unlimited on Easy, three a round on Medium and one on Hard. Press t to see what Hard would do in your place. Nothing happens until Enter."
 
-pub fn show() {
+const whistle = "Once a round, a seeker can press w to whistle, at no cost. The dog barks, and \"woof\" marks its square until the seeker's next move."
+
+// `gap` is the number of blank rows between paragraphs.
+pub fn show(gap: Size) {
   ui.canvas(height: :fixed(8), (edit frame) => draw_banner(edit frame))
-  ui.column(gap: 1, padding: (4, 0), () => {
+  ui.column(gap: gap, padding: (4, 0), () => {
     for paragraph in paragraphs { ui.text(paragraph) }
   })
 }
 
 // The title screen has the levels themselves in this place.
-pub fn explain_levels() { ui.column(padding: (4, 1), () => ui.text(levels_and_tips)) }
+pub fn explain_help() {
+  ui.column(padding: (4, 1), () => {
+    ui.text(levels_and_tips)
+    ui.text(whistle)
+  })
+}
 
 // The title hangs on a sheet, between two towels with feet beneath them.
 fn draw_banner(edit frame: Frame) {

@@ -89,7 +89,7 @@ fn show_stage(edit state: App) {
 }
 
 fn show_menu(edit state: App) {
-  rules.show()
+  rules.show(gap: 1)
   ui.column(padding: (4, 1), () => {
     show_levels(state.level)
     show_tally(state)
@@ -135,8 +135,8 @@ fn show_tally(state: App) {
 
 // The round waits while these are shown, since its timers aren't drawn.
 fn show_rules(edit state: App) {
-  rules.show()
-  rules.explain_levels()
+  rules.show(gap: 0)  // There's no room for gaps on this page.
+  rules.explain_help()
   ui.row(padding: (3, 0), () => show_keys([("Enter", "back to the yard"), ("q", "quit")]))
   if is_confirm_pressed() or ui.is_pressed(:escape) or ui.is_pressed(:char('?')) {
     state.shows_rules = false

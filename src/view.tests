@@ -392,6 +392,11 @@ test "the rules explain levels and tips, and t does nothing there" {
   expect player.press("t") == page and player.press("\r").contains("Tips left: 1")
 }
 
+test "the rules explain the whistle" {
+  page = Player.seeking(1).press("?")
+  expect page.contains("press w to whistle") and page.contains("until the seeker's next move.")
+}
+
 test "the title screen and the rules fit, and nothing on them is faint" {
   theme = each(Theme.all)
   var player = Player.new(1, each(Level.all))

@@ -1,7 +1,7 @@
 // Types into the built program, PROGRAM, on a terminal of its own, and checks what it draws.
 //
-// It plays the longest round there can be as the seeker on Hard, and then a turn as the hider on
-// Medium, with a tip.
+// It plays the longest round there can be as the seeker on Hard, with a whistle, and then a turn as
+// the hider on Medium, with a tip.
 import exec
 import net
 import settings
@@ -32,11 +32,15 @@ fn main() {
   wait_for(terminal, edit screen, "play the seeker")
   terminal.add("\x1b[C1".bytes)
   wait_for(terminal, edit screen, "20 moves until supper")
+  terminal.add("w".bytes)
+  wait_for(terminal, edit screen, "woof")
 
   // A hurried move takes a second Enter if the child's step changes what's seen.
   terminal.add("\x1b[D\r\r\x1b[C\r\r".repeat(10).bytes)
   wait_for(terminal, edit screen, "the kid is still hidden")
   wait_for(terminal, edit screen, "Replay")
+  terminal.add("\x1b[D".repeat(40).bytes)
+  wait_for(terminal, edit screen, "You whistle, and the dog barks.")
   terminal.add("0".bytes)
   wait_for(terminal, edit screen, "Seeking: won 0 of 1")
   terminal.add("\x1b[D2\r".bytes)
