@@ -27,6 +27,13 @@ pub type Round { pub readonly known: Knowledge, pub readonly route: List<Placing
     comes_next(@known.looks[at - 1], @known.looks[at], is_seekers_turn: at % 2 == 1)
   }
 
+  // The dog barks at most once, and from its real square.
+  claim every at in 0..@known.looks.size {
+    if @known.looks[at].bark is some(square) {
+      square == @route[at].dog and every earlier in 0..at { @known.looks[earlier].bark is none }
+    }
+  }
+
 // Says that `after` can be the look after `before`. Nothing comes after the child is found.
 spec fn comes_next(before: Look, after: Look, is_seekers_turn: Bool) -> Bool {
   before.seen.child is none and match after.event {
@@ -40,6 +47,7 @@ spec fn comes_next(before: Look, after: Look, is_seekers_turn: Bool) -> Bool {
 pub spec fn records(before: Round, event: Event, after: Round) -> Bool {
   after.known.looks == before.known.looks + [after.known.latest()]
     and after.known.latest().event == event
+    and after.known.latest().bark is none
 }
 
 fn look(event: Event, scene: Yard, placing: Placing) -> Look {
@@ -54,6 +62,7 @@ pub fn Round.new(scene: Yard, placing: Placing) -> Round {
     result.route == [placing]
       and result.known.latest().yard == scene
       and result.phase() is :seeker_to_move
+      and not result.has_whistled()
   }
 
   first = look(:start, scene, placing)
@@ -138,10 +147,47 @@ pub fn Round.step(edit self, to: Placing) {
   @route.push(to)
 }
 
-pub fn Round.has_whistled(self) -> Bool { @known.looks.any(each => each.bark is not none) }
+pub fn Round.has_whistled(self) -> Bool {
+  claim result == any at in 0..@known.looks.size { @known.looks[at].bark is not none }
+
+  @known.looks.any(each => each.bark is not none)
+}
+
+// Says that these are the same but for their barks.
+pub spec fn is_same_course(a: Round, b: Round) -> Bool {
+  a.route == b.route and every at in 0..a.known.looks.size {
+    a.known.looks[at].event == b.known.looks[at].event
+      and a.known.looks[at].yard == b.known.looks[at].yard
+      and a.known.looks[at].seen == b.known.looks[at].seen
+  }
+}
+
+// What's seen at a look depends only on the yard and the placing.
+pub proof fn same_scene_looks_the_same(a: Round, b: Round, at: Int) {
+  claim if 0 <= at < min(a.route.size, b.route.size)
+      and a.route[at] == b.route[at]
+      and a.known.looks[at].yard == b.known.looks[at].yard {
+    a.known.looks[at].seen == b.known.looks[at].seen
+  }
+}
 
 // Has the dog bark, unless it has already in this round, or it's in plain sight.
 pub fn Round.whistle(edit self) -> Whistle {
+  spec was = old self
+  claim fails == (not was.has_whistled() and was.phase() is not :seeker_to_move)
+  claim is_same_course(was, self)
+  claim if succeeds {
+    (result is :used_up) == was.has_whistled()
+      and (result is :not_needed)
+        == (not was.has_whistled() and was.known.latest().sight.at(was.placing().dog) is :plain)
+  }
+
+  claim if succeeds and result is :answered {
+    @known.latest().bark == was.placing().dog
+  } else {
+    identical(self, was)
+  }
+
   if @has_whistled() { return :used_up }
   if @phase() is not :seeker_to_move { fail Refusal.out_of_turn }
   if @known.latest().seen.dog is not none { return :not_needed }
@@ -156,7 +202,7 @@ pub proof fn the_child_is_always_shaded(round: Round) {
   knowledge.no_possible_square_is_left_out(round.known, round.route)
 }
 
-// These three say that the seeker's knowledge holds nothing but what was seen, even in the order of
+// These four say that the seeker's knowledge holds nothing but what was seen, even in the order of
 // its placings. Two rounds that start out looking alike, and go on looking alike, have the same.
 pub proof fn an_unseen_start_leaves_no_trace(scene: Yard, a: Placing, b: Placing) {
   claim if Round.new(scene, a) returns one and Round.new(scene, b) returns other {
@@ -185,6 +231,14 @@ pub fn an_unseen_step_leaves_no_trace(
   a.step(to_a)
   b.step(to_b)
   proof_only(differ_only_if_seen(a, b))
+}
+
+pub fn a_bark_tells_only_of_the_dog(take a: Round, take b: Round) -> ProofOnly<Bool> {
+  proved require identical(a.known, b.known)
+  claim if succeeds { result }
+
+  (one, other) = (a.whistle(), b.whistle())
+  proof_only(one == other and if a.placing().dog == b.placing().dog { identical(a.known, b.known) })
 }
 
 spec fn differ_only_if_seen(a: Round, b: Round) -> Bool {

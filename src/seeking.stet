@@ -175,6 +175,29 @@ fn Seeking.step_child(edit self, edit rng: Rng) {
 // Whistles for the dog, after the child's step if that's due. A tip that was waiting for the step
 // comes last, so that it can go by the bark.
 pub fn Seeking.whistle(edit self, edit rng: Rng) {
+  spec was = old @round
+  claim @round.moves_made() == was.moves_made() and @level == old @level
+  claim if was.has_whistled() {
+    identical(self, Seeking { ..old self, whistled: :used_up }) and identical(rng, old rng)
+  }
+
+  claim if not was.has_whistled() and not was.is_over() {
+    @round.phase() is :seeker_to_move
+      and if visibility(@round.known.latest().yard, @round.placing().dog) is :plain {
+        @whistled == :not_needed and not @round.has_whistled()
+      } else {
+        @whistled == :answered and @round.known.latest().bark == @round.placing().dog
+      }
+  }
+
+  claim if not was.has_whistled()
+      and was.phase() is :hider_to_step
+      and old @tips.request == :waiting {
+    has_given_tip(old self, self)
+  } else {
+    @selected == old @selected and @aim == old @aim and @tips == old @tips
+  }
+
   is_step_taken = @round.phase() is :hider_to_step and not @round.has_whistled()
   if is_step_taken { @step_child(edit rng) }
   @whistled = @round.whistle() catch _ { return }
@@ -204,6 +227,17 @@ pub fn a_tip_does_not_peek(
   )
 }
 
+// A tip that a whistle brings on goes by all that's known after the dog's answer, and nothing else.
+pub fn a_waiting_tip_goes_by_the_bark(take game: Seeking, edit luck: Rng) -> ProofOnly<Bool> {
+  proved require game.round.phase() is :hider_to_step, not game.round.has_whistled()
+  proved require game.tips.request == :waiting
+  claim result
+
+  game.whistle(edit luck)
+  move = tips.move_for(game.round.known)
+  proof_only(game.selected == move.mover and game.aim == move.direction)
+}
+
 // Whatever tips have been taken or asked for, the child's step, or else confirming the same move,
 // leaves the same round and the same luck.
 pub fn tips_change_no_luck(
@@ -228,6 +262,78 @@ pub fn tips_change_no_luck(
   proof_only(identical(a.round, b.round) and identical(luck_a, luck_b))
 }
 
+// Whistling and then waiting leaves the same course of events, and the same luck, as just waiting.
+pub fn a_whistle_changes_no_luck(game: Seeking, luck: Rng) -> ProofOnly<Bool> {
+  claim result
+
+  var whistling = copy game, whistling_luck = luck
+  whistling.whistle(edit whistling_luck)
+  whistling.play_computer(edit whistling_luck)
+
+  var silent = copy game, silent_luck = luck
+  silent.play_computer(edit silent_luck)
+  proof_only(
+    round.is_same_course(whistling.round, silent.round) and identical(whistling_luck, silent_luck)
+  )
+}
+
+// These two say that a bark changes nothing later either, whether the player waits or moves.
+pub fn a_bark_changes_no_step(take a: Seeking, take b: Seeking, luck: Rng) -> ProofOnly<Bool> {
+  proved require round.is_same_course(a.round, b.round), a.level == b.level
+  claim result
+
+  var luck_a = luck, luck_b = luck
+  prove a.round.known.latest().yard == b.round.known.latest().yard
+  prove a.round.known.latest().seen == b.round.known.latest().seen
+  prove a.round.phase() == b.round.phase()
+  a.play_computer(edit luck_a)
+  b.play_computer(edit luck_b)
+  prove identical(luck_a, luck_b)
+  prove a.round.route == b.round.route
+  prove a.round.known.latest().yard == b.round.known.latest().yard
+  prove a.round.known.latest().seen == b.round.known.latest().seen
+  proof_only(round.is_same_course(a.round, b.round) and identical(luck_a, luck_b))
+}
+
+pub fn a_bark_changes_no_move(take a: Seeking, take b: Seeking, luck: Rng) -> ProofOnly<Bool> {
+  proved require round.is_same_course(a.round, b.round), a.level == b.level
+  proved require a.selected == b.selected, a.aim == b.aim
+  claim result
+
+  var luck_a = luck, luck_b = luck
+  prove a.round.known.latest().yard == b.round.known.latest().yard
+  prove a.round.known.latest().seen == b.round.known.latest().seen
+  prove a.round.phase() == b.round.phase()
+  spec was_a = a.round
+  spec was_b = b.round
+  a.confirm(edit luck_a)
+  b.confirm(edit luck_b)
+  prove identical(luck_a, luck_b)
+  spec next = was_a.route.size
+  prove if was_a.phase() is :hider_to_step and next < a.round.route.size {
+    next < b.round.route.size and a.round.route[next] == b.round.route[next]
+  }
+
+  prove if was_a.phase() is :hider_to_step and next < a.round.route.size {
+    a.round.known.looks[next].yard == was_a.known.latest().yard
+  }
+
+  prove if was_b.phase() is :hider_to_step and next < b.round.route.size {
+    b.round.known.looks[next].yard == was_b.known.latest().yard
+  }
+
+  proof round.same_scene_looks_the_same(a.round, b.round, next)
+  proof round.same_scene_looks_the_same(a.round, b.round, next + 1)
+
+  prove step_brought_news(was_a, a.round) == step_brought_news(was_b, b.round)
+  prove a.round.moves_made() == b.round.moves_made()
+  prove a.round.route.size == b.round.route.size
+  prove a.round.route == b.round.route
+  prove a.round.known.latest().yard == b.round.known.latest().yard
+  prove a.round.known.latest().seen == b.round.known.latest().seen
+  proof_only(round.is_same_course(a.round, b.round) and identical(luck_a, luck_b))
+}
+
 pub fn Seeking.picture(self) -> Picture {
   claim result.shaded == @round.known.shading()
 
@@ -243,6 +349,9 @@ pub fn Seeking.picture(self) -> Picture {
     result.feet.has(square)
       == (visibility(scene, square) is :feet and (square == real.child or square == real.dog))
   }
+
+  // A bark is drawn on the dog's real square, for as long as its look is the latest.
+  claim result.bark == if @round.known.latest().bark is none { none } else { real.dog }
 
   // The yard is the real one, unless a legal move is being previewed.
   claim if @aim is some(direction) and yard.is_legal(scene, Move { mover: @selected, direction }) {
