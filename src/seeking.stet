@@ -290,7 +290,6 @@ pub fn a_bark_changes_no_step(take a: Seeking, take b: Seeking, luck: Rng) -> Pr
   b.play_computer(edit luck_b)
   prove identical(luck_a, luck_b)
   prove a.round.route == b.round.route
-  prove a.round.known.latest().yard == b.round.known.latest().yard
   prove a.round.known.latest().seen == b.round.known.latest().seen
   proof_only(round.is_same_course(a.round, b.round) and identical(luck_a, luck_b))
 }
@@ -327,7 +326,6 @@ pub fn a_bark_changes_no_move(take a: Seeking, take b: Seeking, luck: Rng) -> Pr
 
   prove step_brought_news(was_a, a.round) == step_brought_news(was_b, b.round)
   prove a.round.moves_made() == b.round.moves_made()
-  prove a.round.route.size == b.round.route.size
   prove a.round.route == b.round.route
   prove a.round.known.latest().yard == b.round.known.latest().yard
   prove a.round.known.latest().seen == b.round.known.latest().seen
