@@ -107,6 +107,39 @@ test "on Hard, seed 7 finds a child on the spot that's offered in 13 moves" {
   expect player.screen().contains("Mum and Dad found you in 13 moves. You lose.")
 }
 
+// Returns a hider who has hidden on the spot that's offered, and taken these steps. Also returns
+// the screen after each of the computer's moves. It's about to make another.
+fn after_steps(seed: u64, level: Level, steps: [Str]) -> (Player, List<Text>) {
+  var player = Player.new(seed, level), screens = List<Text>()
+  _ = player.press("2\r")
+  for step in steps {
+    screens.push(player.wait(computer_pause))
+    _ = player.press("{step}\r")
+  }
+
+  (player, screens)
+}
+
+test "on Medium, Mum and Dad slide the towel that uncovers the only shaded square" {
+  var (player, screens) = after_steps(5, :medium, [right, "", "", right])
+  for turn, move in ["Dad went up.", "Dad went left.", "Dad went up.", "Towel C slid right."] {
+    expect screens[turn].contains(move)
+  }
+
+  expect Screen.new(player.screen()).squares_with("░") == [at(7, 0)]
+  ending = player.wait(computer_pause)
+  expect ending.contains("Towel C slid left.")
+  expect ending.contains("Mum and Dad found you in 5 moves. You lose.")
+}
+
+test "on Easy, Mum and Dad slide the towel that uncovers the only shaded square" {
+  var player = after_steps(5, :easy, [right, "", "", "", "", left]).0
+  expect Screen.new(player.screen()).squares_with("░") == [at(5, 0)]
+  ending = player.wait(computer_pause)
+  expect ending.contains("Towel C slid right.")
+  expect ending.contains("Mum and Dad found you in 7 moves. You lose.")
+}
+
 test "the hider's pages and the replay show the level, and r and x keep it" {
   level = each(Level.all)
   var player = Player.new(7, level)
