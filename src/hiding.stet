@@ -179,6 +179,13 @@ pub fn Hiding.play_computer(edit self, edit rng: Rng) {
       and seeker.uncovers_the_most((old self).round.known, move)
   }
 
+  // Below Hard, a child who could be found for sure doesn't get away.
+  claim if (old self).round.phase() is :seeker_to_move
+      and old @level != :hard
+      and seeker.has_sure_find((old self).round.known) {
+    @round.phase() is :found
+  }
+
   // An aim isn't a step, and it's still there afterward, unless the player asked for a tip.
   claim @round.placing() == (old self).round.placing()
   claim if (old self).round.phase() is :seeker_to_move

@@ -57,9 +57,26 @@ pub spec fn uncovers_the_most(known: Knowledge, move: Move) -> Bool {
   }
 }
 
+spec fn shows_all_shading(known: Knowledge, scene: Yard) -> Bool {
+  every placing in known.placings { geometry.visibility(scene, placing.child) is :plain }
+}
+
+// Says that this move is legal, and would put every shaded square in plain sight.
+spec fn is_sure_find(known: Knowledge, move: Move) -> Bool {
+  scene = known.latest().yard
+  yard.is_legal(scene, move) and any after: Yard {
+    yard.is_moved(scene, move, after) and shows_all_shading(known, after)
+  }
+}
+
+pub spec fn has_sure_find(known: Knowledge) -> Bool {
+  any move: Move { is_sure_find(known, move) }
+}
+
 pub fn choose_move(known: Knowledge, level: Level, edit rng: Rng) -> Move {
   claim yard.is_legal(known.latest().yard, result)
   claim if known.looks.size / 2 == 19 { uncovers_the_most(known, result) }
+  claim if level is not :hard and has_sure_find(known) { is_sure_find(known, result) }
 
   if known.looks.size / 2 == round.turns - 1 { return last_move(known) }
   options = known.latest().yard.options()

@@ -6,16 +6,16 @@ import ./yard { Mover }
 
 type Habit = keeps_still | roams | careful
 
-// Plays Hard against a child with this habit, to the end of the round.
+// Plays against a child with this habit, to the end of the round.
 // It starts on `spot`, or else where the computer would hide.
-fn played(seed: Int, habit: Habit, spot: Square? = none) -> Round {
+fn played(seed: Int, habit: Habit, spot: Square? = none, level: Level = :hard) -> Round {
   var rng = random.new(seed)
   start = yard.deal(edit rng)
   hidden_at = spot else hider.choose_start(start, edit rng)
   placing = Placing { child: hidden_at, dog: hider.place_dog(edit rng) }
   var game = Round.new(start, placing)
   loop {
-    game.seek(choose_move(game.known, :hard, edit rng))
+    game.seek(choose_move(game.known, level, edit rng))
     if game.is_over() { return game }
 
     Placing { child, dog } = game.placing()
@@ -154,4 +154,28 @@ test "no move would uncover more shaded squares than its 20th, even if just one 
   }
 
   expect lone_threes > 0
+}
+
+test "below Hard, it finds the child whenever one move would uncover every shaded square" {
+  set_time_limit(120s)
+  (level, habit) = (each(Level.easy, Level.medium), each(Habit.roams, Habit.careful))
+  var chances = 0
+  for seed in 0..40 {
+    looks = played(seed, habit, level: level).known.looks
+    var known = Knowledge.new(looks[0])
+    for look in looks[1..] {
+      shaded = known.shading()
+      if look.event is :seeker_moved(_) and known.latest().yard.options().any(option => {
+        view = sight.sight_in(option.1)
+        shaded.all(square => view.at(square) is :plain)
+      }) {
+        expect look.seen.child is not none
+        chances += 1
+      }
+
+      known.learn(look)
+    }
+  }
+
+  expect chances > 0
 }
