@@ -1,7 +1,7 @@
 # Notes
 
 ## Open questions
-None.
+1. **Do Medium's 80 to 110 wins bind every try of the plain hider, or its mean?** It plays at random. Over 20 tries its mean is 90, but two win only 77 and 79, so `levels 20` reports a fault. About one try in 15 does that. The gate's two tries win 100 and 80. Rule 12 costs the hider about six wins, and nothing can be tuned to give them back while a round has to play as before until a sure find. For now the promise is taken to be about the mean. If it binds every try, Medium needs more lapses, which would change its rounds.
 
 ## What must always hold
 1. The child is always on one real square, and gets there by legal steps, each confirmed on its own turn and never into plain sight. An aim isn't a step. The replay shows that very route.
@@ -15,6 +15,7 @@ None.
 9. Asking for a tip never changes the luck. The same moves give the same round, with tips or without.
 10. A bark comes from the dog's real square.
 11. A whistle never changes the luck. With the same moves, the kid and the dog take the same steps.
+12. On Easy and Medium, the computer never passes up a move that would put every shaded square in plain sight.
 
 ## Other rules
 - A find takes plain sight, so feet aren't enough. The hider wins by lasting through the seeker's 20th move.
@@ -30,6 +31,7 @@ None.
 - The hider, player or computer, sees the whole yard, including the dog.
 - The deal is the same on every level, including where the dog and the computer's child start.
 - On Hard, a seed and the same moves give the round that they gave before there were levels.
+- On Easy and Medium, any sure find will do, and looking for one spends no luck. Until there is one, the level's lapses apply as usual. Hard and the tips don't look for one.
 - On Hard, a child who never moves is found in at least three rounds out of four, on any square. Hard's own hider lasts against it in at least one round out of four.
 - On the first rounds of seeds 1 to 200, README.md's plain seeker and plain hider each win at least 130 on Easy, and 80 to 110 on Medium.
 - On those rounds, keeping still in either top corner wins fewer than the plain hider does, on every level. On Easy, a seeker who follows every tip wins more than the plain seeker.

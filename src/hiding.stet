@@ -11,6 +11,7 @@ import ./seeker
 import ./sight { Placing }
 import ./tips { Tips }
 import ./yard { Yard }
+import ./knowledge
 
 // Before the round starts, the child can go anywhere.
 pub type Choosing { scene: Yard, spot: Square, dog: Square, level: Level, pub readonly tips: Tips }
@@ -197,8 +198,15 @@ pub fn Hiding.play_computer(edit self, edit rng: Rng) {
   }
 
   if @round.phase() is not :seeker_to_move { return }
-  @round.seek(seeker.choose_move(@round.known, @level, edit rng)) catch _ {
-    panic("the computer moves legally")
+  chosen = seeker.choose_move(@round.known, @level, edit rng)
+  @round.seek(chosen) catch _ { panic("the computer moves legally") }
+
+  spec was = old @round
+  prove knowledge.is_possible(was.placing().child, was.known.looks)
+  proof knowledge.placings_are_exact(was.known)
+  proof yard.a_move_has_one_outcome(was.known.latest().yard, chosen, @round.known.latest().yard)
+  prove if @level != :hard and seeker.has_sure_find(was.known) {
+    geometry.visibility(@round.known.latest().yard, was.placing().child) is :plain
   }
 
   @give_tip_if_due()

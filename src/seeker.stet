@@ -3,7 +3,7 @@
 //
 // It spreads its hunches over the shaded squares, and picks the move that uncovers the most of
 // them, now and with the best move after the child's step. Its last move goes by the shading alone.
-// Below Hard it has lapses, but never on that last move.
+// Below Hard it has lapses, but never on that last move, nor when a move is sure to find the child.
 import random { Rng }
 import ./geometry
 import ./grid { Grid, Square }
@@ -35,12 +35,14 @@ data Suspicion { moving: Hunches, still: Hunches }
 
 const squares = grid.squares()
 
+spec fn is_shaded_in_view(known: Knowledge, scene: Yard, square: Square) -> Bool {
+  geometry.visibility(scene, square) is :plain
+    and any placing in known.placings { placing.child == square }
+}
+
 // Counts the shaded squares that are in plain sight in this yard.
 spec fn shaded_in_view(known: Knowledge, scene: Yard) -> Int {
-  squares.count(
-    square => geometry.visibility(scene, square) is :plain
-      and any placing in known.placings { placing.child == square }
-  )
+  squares.count(square => is_shaded_in_view(known, scene, square))
 }
 
 // Says that no legal move would put more shaded squares in plain sight than this one does.
@@ -78,6 +80,8 @@ pub fn choose_move(known: Knowledge, level: Level, edit rng: Rng) -> Move {
   claim if known.looks.size / 2 == 19 { uncovers_the_most(known, result) }
   claim if level is not :hard and has_sure_find(known) { is_sure_find(known, result) }
 
+  // This spends no luck. Hard goes by its hunches alone, so that its rounds stay as they were.
+  if level is not :hard and sure_find(known) is some(move) { return move }
   if known.looks.size / 2 == round.turns - 1 { return last_move(known) }
   options = known.latest().yard.options()
   if lapses(level.aimless, edit rng) { return options[rng.below(options.size)].0 }
@@ -99,6 +103,29 @@ pub fn choose_move(known: Knowledge, level: Level, edit rng: Rng) -> Move {
 
   best = rated.max_by(option => option.1) else panic("some washing can always slide")
   best.0
+}
+
+// Returns a move that would put every shaded square in plain sight, if there is one.
+fn sure_find(known: Knowledge) -> Move? {
+  claim match result {
+    some(move) => is_sure_find(known, move) and uncovers_the_most(known, move)
+    none => not has_sure_find(known)
+  }
+
+  shaded = known.shading()
+  for (move, after) in known.latest().yard.options() {
+    view = sight.sight_in(after)
+    if shaded.all(square => view.at(square) is :plain) {
+      prove shows_all_shading(known, after) by {
+        prove every placing in known.placings { shaded.has(placing.child) }
+      }
+
+      proof none_shows_more(known, after)
+      return move
+    }
+  }
+
+  none
 }
 
 // There's no next turn to plan for, so only what's put in plain sight counts.
@@ -208,4 +235,26 @@ fn after_a_step(hunches: Hunches, view: Sight, risky: Grid<Bool>) -> Hunches {
   }
 
   later
+}
+
+proof fn none_shows_more(known: Knowledge, scene: Yard) {
+  require shows_all_shading(known, scene)
+
+  claim every other: Yard { shaded_in_view(known, other) <= shaded_in_view(known, scene) } by {
+    counts_no_more(
+      squares,
+      square => is_shaded_in_view(known, other, square),
+      square => is_shaded_in_view(known, scene, square),
+    )
+  }
+}
+
+proof fn counts_no_more(among: [Square], narrow: fn(Square) -> Bool, wide: fn(Square) -> Bool) {
+  require every square in among {
+    if narrow(square) { wide(square) }
+  }
+
+  claim among.count(narrow) <= among.count(wide)
+
+  if among.size > 0 { counts_no_more(among[..among.size - 1], narrow, wide) }
 }

@@ -115,6 +115,14 @@ pub spec fn is_moved(before: Yard, move: Move, after: Yard) -> Bool {
   }
 }
 
+pub proof fn a_move_has_one_outcome(before: Yard, move: Move, after: Yard) {
+  require is_moved(before, move, after)
+
+  claim every other: Yard {
+    if is_moved(before, move, other) { identical(other, after) }
+  }
+}
+
 spec fn is_walked(yard: Yard, from: Square, direction: Direction, to: Square) -> Bool {
   grid.is_step(from, to)
     and to != from
