@@ -307,6 +307,38 @@ test "a seeker is shown the feet that a step brings out, whether or not they wai
   expect screen.contains("Feet! But whose?")
 }
 
+const held_right = " Wait, something moved! Mum hasn't gone right yet. Enter makes the move."
+
+fn prompt_on(screen: Str) -> Text { screen.lines()[22] }
+
+test "a move that's held says so, until it's made" {
+  var player = Player.seeking(7, :medium)
+  held = player.press("{left}\r{right}\r")
+  expect held.contains("19 moves") and prompt_on(held) == held_right
+  for keys in ["s", "w", "??"] { expect prompt_on(player.press(keys)) == held_right }
+  expect prompt_on(player.wait(10s)) == held_right
+
+  made = player.press("\r")
+  expect made.contains("Mum went right.") and made.contains("18 moves")
+  expect prompt_on(made) == " Mum is picked. Aim with the arrows, or pick washing by its letter."
+}
+
+test "a move isn't called held if it wasn't hurried, is blocked, is aimed anew or was made" {
+  var patient = Player.seeking(7, :medium)
+  _ = (patient.press("{left}\r"), patient.wait(computer_pause))
+  expect prompt_on(patient.press(right)).starts_with(" Mum would go right")
+  expect patient.press("\r").contains("18 moves")
+
+  blocked = Player.seeking(7, :medium).press("{left}\r{arrow_keys(:down)}\r")
+  expect prompt_on(blocked) == " Mum can't go down: the fence is in the way."
+
+  aimed_anew = Player.seeking(7, :medium).press("{left}\r{right}\r{escape}{right}")
+  expect prompt_on(aimed_anew).starts_with(" Mum would go right")
+
+  made = Player.seeking(2, :medium).press("{left}\r{right}\r")
+  expect made.contains("18 moves") and prompt_on(made).starts_with(" Mum is picked")
+}
+
 test "Esc takes an aim back, on either side" {
   var seeking = Player.seeking(1), hiding = Player.new(1)
   expect seeking.press(left).contains("Mum would go left")
