@@ -339,6 +339,58 @@ test "a move isn't called held if it wasn't hurried, is blocked, is aimed anew o
   expect made.contains("18 moves") and prompt_on(made).starts_with(" Mum is picked")
 }
 
+// Returns the prompt for holding the move that this one previews, or none if it previews none.
+fn held_form_of(prompt: Str) -> Text? {
+  (name, rest) = prompt.cut_text(" would go ")
+  direction = (try rest).cut(',').0
+  " Wait, something moved!{name} hasn't gone {direction} yet. Enter makes the move."
+}
+
+test "whatever a seeker types, Enter makes a legal move or else the prompt says that it's held" {
+  set_time_limit(120s)
+  (confirming, idle) = (["\r", " "], ["s", "w", "??", "t"])
+  keyboard = confirming[..] + idle[..] + ["1", "2", "k", "\t", escape, left, right][..]
+  var holds = Set<Text>(), pressed_while_held = Set<Text>()
+  for seed in 0..24 {
+    // The dog starts between the searchers, so that many a step changes what's seen.
+    var player = Player.new(u64(seed)), rng = random.new(seed)
+    started = Round.new(yard.deal(edit rng), Placing { child: at(0, 0), dog: at(4, 5) })
+    player.state.stage = :seeking(Seeking.of(started, Level.all[seed % 3]))
+    var before = player.screen(), held: Text? = none
+    for _ in 0..8 {
+      options = player.seekers_game().round.known.latest().yard.options()
+      move = options[rng.below(options.size)].0
+      direction = if rng.below(5) == 0 { Direction.down } else { move.direction }
+      label = "{board.label(move.mover)}"
+      if rng.below(5) == 0 { before = player.wait(computer_pause) }
+      for key in [label[..], arrow_keys(direction), "\r"][..] + rng.sample(keyboard, rng.below(3)) {
+        moves = player.seekers_game().round.moves_made()
+        screen = player.press(key)
+        if held is not none { pressed_while_held.add(key) }
+        if confirming.has(key) {
+          is_made = player.seekers_game().round.moves_made() > moves
+          expect is_made or held is none
+          held = if is_made { none } else { held_form_of(prompt_on(before)) }
+        } else if not idle.has(key) or screen.contains(is_a_tip) {
+          held = none
+        }
+
+        if held is some(prompt) {
+          expect prompt_on(screen) == prompt
+          holds.add(prompt)
+        } else {
+          expect not screen.contains("Wait")
+        }
+
+        before = screen
+      }
+    }
+  }
+
+  expect keyboard.all(key => pressed_while_held.has(key))
+  expect ["Mum", "Dad", "Sheet", "Towel"].all(name => holds.any(prompt => prompt.contains(name)))
+}
+
 test "Esc takes an aim back, on either side" {
   var seeking = Player.seeking(1), hiding = Player.new(1)
   expect seeking.press(left).contains("Mum would go left")
