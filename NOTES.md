@@ -16,12 +16,13 @@
 10. A bark comes from the dog's real square.
 11. A whistle never changes the luck. With the same moves, the kid and the dog take the same steps.
 12. On Easy and Medium, the computer never passes up a move that would put every shaded square in plain sight.
+13. The prompt says that a move is being held exactly when a legal one is, and gives away nothing unseen.
 
 ## Other rules
 - A find takes plain sight, so feet aren't enough. The hider wins by lasting through the seeker's 20th move.
 - Keeping still counts as the secret step, for the dog too.
 - What's seen of the dog counts as knowledge. The seeker doesn't know where the dog is unless it's seen or it barks, and feet that the dog couldn't have reached must be the child's. So a bark can narrow the shading, at once and on later turns, and tips go by it too.
-- A hurried move waits for a second Enter when the child's step changes what's seen, since the shading counts every look.
+- A hurried move waits for a second Enter when the child's step changes what's seen, since the shading counts every look. The prompt says so until the move is made, or the player picks, aims, presses Esc or is given a tip. Aiming the same way again ends it too, and a tip that's refused doesn't. A blocked move's prompt only says what's in the way.
 - The yard is 10 squares by 6, with a washing line between each two rows. Each line has a sheet, a towel and one more of either. A sheet is three pegs wide, and a towel two.
 - A sightline runs between the middles of two squares. Where it passes exactly between two pegs it takes the clearer one, so an edge alone doesn't block it. People and the dog block nothing.
 - The searchers look after the seeker's move, and again after the child's step. The last turn has no step.

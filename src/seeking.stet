@@ -20,9 +20,20 @@ pub type Seeking {
   pub readonly selected: Mover = :searcher(:mum),
   pub readonly aim: Direction? = none,
 
+  // The aimed move was confirmed, but the child's step changed what's seen, so it's still waiting.
+  pub readonly is_held: Bool = false,
+
   // What came of the latest try at whistling, since the last move.
   pub readonly whistled: Whistle? = none,
 }
+  claim if @is_held { @aim is not none and @round.phase() is :seeker_to_move }
+
+  // Only confirming puts a move on hold, and no other move can take its place there.
+  claim every method except [confirm] {
+    if @is_held {
+      old @is_held and @selected == old @selected and @aim == old @aim
+    }
+  }
 
 pub fn Seeking.new(level: Level, edit rng: Rng) -> Seeking {
   scene = yard.deal(edit rng)
@@ -38,7 +49,7 @@ pub fn Seeking.of(started: Round, level: Level) -> Seeking {
 pub fn Seeking.movers(self) -> List<Mover> { @round.known.latest().yard.movers() }
 
 pub fn Seeking.select(edit self, mover: Mover) {
-  (@selected, @aim) = (mover, none)
+  (@selected, @aim, @is_held) = (mover, none, false)
   @tips.dismiss()
 }
 
@@ -51,11 +62,12 @@ pub fn Seeking.select_next(edit self, offset: Int) {
 // Aiming back the other way takes the preview back.
 pub fn Seeking.aim_at(edit self, direction: Direction) {
   @aim = if @aim == direction.opposite() { none } else { direction }
+  @is_held = false
   @tips.dismiss()
 }
 
 pub fn Seeking.cancel(edit self) {
-  @aim = none
+  (@aim, @is_held) = (none, false)
   @tips.dismiss()
 }
 
@@ -86,7 +98,7 @@ pub fn Seeking.ask_for_tip(edit self) {
 fn Seeking.give_tip_if_due(edit self) {
   if @round.phase() is :seeker_to_move and @tips.grant() {
     move = tips.move_for(@round.known)
-    (@selected, @aim) = (move.mover, move.direction)
+    (@selected, @aim, @is_held) = (move.mover, move.direction, false)
   }
 }
 
@@ -104,6 +116,11 @@ pub fn Seeking.confirm(edit self, edit rng: Rng) {
     @round.moves_made() == was.moves_made() and @aim == old @aim
   }
 
+  // Only what's seen puts a move on hold, and it stays there until it's made.
+  claim @is_held
+    == (@round.moves_made() == was.moves_made()
+      and (old @is_held or (old @aim is not none and step_brought_news(was, @round))))
+
   // The player misses nothing. Only the latest look is drawn, so any that's passed over has to be
   // just like the one that was on the screen.
   claim every at in was.known.looks.size..@round.known.looks.size - 1 {
@@ -120,11 +137,14 @@ pub fn Seeking.confirm(edit self, edit rng: Rng) {
   @tips.dismiss()
   shown = @round.known.latest().seen
   @play_computer(edit rng)
-  if @round.known.latest().seen != shown { return }
+  if @round.known.latest().seen != shown {
+    @is_held = true
+    return
+  }
 
   // After a refusal the aim stays, so the prompt goes on saying what's in the way.
   @round.seek(Move { mover: @selected, direction }) catch _ { return }
-  (@aim, @whistled) = (none, none)
+  (@aim, @is_held, @whistled) = (none, false, none)
   @tips.end_turn()
 }
 
@@ -376,6 +396,11 @@ fn seekers_picture(known: Knowledge, selected: Mover, aim: Direction?) -> Pictur
 
 // Says what the player can do next.
 pub fn Seeking.prompt(self) -> Text {
+  claim result.starts_with("Wait")
+    == (@is_held
+      and @aim is some(direction)
+      and yard.is_legal(@round.known.latest().yard, Move { mover: @selected, direction }))
+
   scene = @round.known.latest().yard
   name = board.name(scene, @selected)
   direction = @aim else return match @selected {
@@ -385,6 +410,10 @@ pub fn Seeking.prompt(self) -> Text {
 
   _ = scene.after(Move { mover: @selected, direction }) catch blocked {
     return "{name} can't go {direction.name}: {reason(blocked)}."
+  }
+
+  if @is_held {
+    return "Wait, something moved! {name} hasn't gone {direction.name} yet. Enter makes the move."
   }
 
   "{name} would go {direction.name}, and light the yard like this. Enter makes the move."
