@@ -57,6 +57,11 @@ pub fn Cell.ink_and_paper(self, theme: Theme) -> (F64, F64) {
   (luminance(ink), luminance(paper))
 }
 
+pub fn Cell.contrast(self, theme: Theme) -> F64 {
+  (ink, paper) = @ink_and_paper(theme)
+  contrast(ink, paper)
+}
+
 // Returns the luminance of most of the cell.
 pub fn Cell.fill(self, theme: Theme) -> F64 {
   (ink, paper) = @ink_and_paper(theme)

@@ -901,6 +901,25 @@ test "nothing is faint on any screen, whether the terminal is light or dark" {
   expect faint.keys() == [] and replays > 0
 }
 
+// Returns the first cell of a square's lower row, which is where its shading starts.
+fn corner_of(frame: tui.Frame, square: Square) -> Cell {
+  themes.cells_of(frame)[3 * square.row + 3][5 * square.column + 1]
+}
+
+test "the shading stands out in a preview's plain sight, out of sight and beside feet" {
+  (keys, square, mark) = each(
+    ("m{left}", at(3, 4), "•"),
+    ("m{left}", at(0, 0), "·"),
+    ("m{left}{escape}1{left}\r", at(5, 4), board.feet_glyph),
+  )
+
+  var player = Player.seeking(7, :medium)
+  _ = player.press(keys)
+  expect Screen.new(player.wait(computer_pause)).squares_with(mark).has(square)
+  shading = corner_of(player.frame(), square)
+  expect shading.glyph == '░' and shading.contrast(each(Theme.all)) >= 3.0
+}
+
 const is_a_tip = "This is a tip."
 
 fn Player.seekers_game(self) -> Seeking {
