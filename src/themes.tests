@@ -1,4 +1,5 @@
 // Works out how a frame looks on a terminal with a light or a dark theme.
+import colors
 import extra/tui { Color, Frame, Style }
 
 // The terminal's own colors, as entries in its palette of 256.
@@ -60,6 +61,13 @@ pub fn Cell.ink_and_paper(self, theme: Theme) -> (F64, F64) {
 pub fn Cell.contrast(self, theme: Theme) -> F64 {
   (ink, paper) = @ink_and_paper(theme)
   contrast(ink, paper)
+}
+
+// Returns the hue of the cell's glyph in degrees, as Oklab has it, or none if it's nearly gray.
+pub fn Cell.hue(self, theme: Theme) -> F64? {
+  [red, green, blue] = channels(@style.color, theme.ink)
+  (_, a, b) = colors.rgb(u8(red), u8(green), u8(blue)).to_oklab()
+  if a.hypot(b) < 0.1 { none } else { b.atan2(a).to_degrees() }
 }
 
 // Returns the luminance of most of the cell.

@@ -869,17 +869,17 @@ test "the legend's sheet stands out from its surroundings, light or dark" {
   expect contrast_around(themes.cells_of(frame), swatch, (3, 1), theme) >= 7.0
 }
 
-// Returns the glyphs whose contrast is under 3 to 1, which is WCAG's least for a graphic. It leaves
-// out those on the yard's ground, which is painted the same whatever the theme.
+// Returns the glyphs whose contrast is under 3 to 1, which is WCAG's least for a graphic. Of those
+// on the yard's ground, it looks only at the shading.
 fn faint_glyphs(frame: tui.Frame, theme: Theme) -> Set<Char> {
   grounds = sight.Visibility.all.map(visibility => board.ground_style(visibility).background)
   var faint = Set<Char>()
   for row in themes.cells_of(frame) {
     for cell in row {
       if cell.glyph == ' ' { continue }
-      if cell.style.color is not :usual and grounds.has(cell.style.background) { continue }
-      (ink, paper) = cell.ink_and_paper(theme)
-      if contrast(ink, paper) < 3.0 { faint.add(cell.glyph) }
+      is_on_ground = cell.style.color is not :usual and grounds.has(cell.style.background)
+      if is_on_ground and cell.glyph != '░' { continue }
+      if cell.contrast(theme) < 3.0 { faint.add(cell.glyph) }
     }
   }
 
@@ -918,6 +918,26 @@ test "the shading stands out in a preview's plain sight, out of sight and beside
   expect Screen.new(player.wait(computer_pause)).squares_with(mark).has(square)
   shading = corner_of(player.frame(), square)
   expect shading.glyph == '░' and shading.contrast(each(Theme.all)) >= 3.0
+}
+
+test "whatever is previewed, all shading stands out from its ground, in the legend's hue" {
+  theme = each(Theme.all)
+  var grounds = Set<Text>()
+  for seed in 0..4 {
+    var player = Player.seeking(u64(seed))
+    for (move, _) in player.seekers_game().picture().yard.options() {
+      _ = player.press("{board.label(move.mover)}{arrow_keys(move.direction)}")
+      (cells, (x, y)) = (themes.cells_of(player.frame()), place_of(player.frame(), "░░░ the kid"))
+      legends_hue = cells[y][x].hue(theme) else panic("the legend's mark has a color")
+      for cell in cells.flat_map(row => row.filter(each => each.glyph == '░')) {
+        expect cell.contrast(theme) >= 3.0
+        expect cell.hue(theme) is some(hue) and (hue - legends_hue).abs() <= 15.0
+        grounds.add("{cell.style.background}")
+      }
+    }
+  }
+
+  expect grounds.size == 4  // The legend has its own.
 }
 
 const is_a_tip = "This is a tip."
