@@ -48,6 +48,13 @@ table ground_color(visibility: Visibility) -> Color {
   :hidden => :numbered(234)
 }
 
+// No one purple shows on all three grounds, so the legend's is darkened or lightened to suit.
+pub table shade_color(visibility: Visibility) -> Color {
+  :plain  => :numbered(55)
+  :feet   => :numbered(177)
+  :hidden => :numbered(135)
+}
+
 pub table ground_mark(visibility: Visibility) -> Str {
   :plain  => "•"
   :feet   => "_"
@@ -70,7 +77,6 @@ pub fn ground_style(visibility: Visibility) -> Style {
 // whatever uses them outside the fence is drawn on this.
 pub const backdrop = Style { color: :numbered(231), background: :numbered(16) }
 
-pub const shade_color: Color = :numbered(135)
 pub const selected_color: Color = :numbered(226)
 pub const sheet_color: Color = :numbered(255)
 pub const towel_color: Color = :numbered(210)
@@ -149,7 +155,7 @@ fn draw_ground(edit frame: Frame, view: Sight, square: Square, is_shaded: Bool) 
   frame.put(x - 2, y - 1, "     ", style)
   frame.put(x - 2, y, if is_shaded { "░░ ░░" } else { "     " }, Style {
     ..style,
-    color: shade_color,
+    color: shade_color(view.at(square)),
   })
 
   frame.put(x, y, ground_mark(view.at(square)), style)

@@ -63,7 +63,7 @@ fn show_legend(picture: Picture) {
     if not picture.trail.is_empty() { entry(" → ", board.trail_style, "the kid's route") }
     if not picture.risky.is_empty() { entry(" ! ", board.risk_style, "one move from sight") }
     if not picture.shaded.is_empty() {
-      entry("░░░", Style { color: board.shade_color }, "the kid could be here")
+      entry("░░░", Style { color: board.shade_color(:hidden) }, "the kid could be here")
       ui.label("     ({picture.shaded.size.with_noun("square", "squares")})", style: Style {
         dim: true,
       })
