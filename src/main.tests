@@ -2,6 +2,9 @@
 import sockets { FakeSignals }
 import system { FakeEnv, FakeLog, FakeStdin, FakeStdout }
 import unix { FakeTerminal }
+import extra/tui
+import ./sketches { at }
+import ./themes { Theme }
 
 with Env = FakeEnv.new(),
   Log = FakeLog.new(),
@@ -51,4 +54,28 @@ test "a seed repeats its yard, and without one each yard is new" {
   run_as_written()
   expect first_yard(["7"]) == first_yard(["7"]) and first_yard(["7"]) != first_yard(["8"])
   expect first_yard([]) != first_yard([])
+}
+
+// Returns what's on a terminal of this kind once a seeker has whistled on seed 7.
+fn after_a_whistle(term: Str) -> tui.Frame {
+  run_as_written()
+  (Env.arguments, Env.vars["TERM"]) = (["7"], term)
+  Stdin.after(1s, "1w")
+  Stdin.after(2s, "q")
+  expect main() == 0
+  themes.shown_after(Stdout.out.cut_bytes("\x1b[?1049l").0)  // That leaves the game's screen.
+}
+
+test "with 16 colors, the three grounds differ, and each is as in the legend" {
+  frame = after_a_whistle(each("xterm", "screen"))
+  grounds =
+    [at(0, 5), at(4, 4), at(0, 0)].map(square => themes.corner_of(frame, square).style.background)
+  expect grounds == themes.legends_grounds(frame)
+  expect grounds[0] != grounds[1] and grounds[1] != grounds[2] and grounds[0] != grounds[2]
+}
+
+test "with 16 colors, a bark, the names of the keys and the shading stand out" {
+  frame = after_a_whistle(each("xterm", "screen"))
+  (x, y) = themes.place_of(frame, each("woof", "Tab pick", "w whistle", "░"))
+  expect themes.cells_of(frame)[y][x].contrast(each(Theme.all)) >= 3.0
 }

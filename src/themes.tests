@@ -1,6 +1,7 @@
 // Works out how a frame looks on a terminal with a light or a dark theme.
 import colors
 import extra/tui { Color, Frame, Style }
+import ./grid { Square }
 
 // The terminal's own colors, as entries in its palette of 256.
 pub table Theme  | ink: u8 | paper: u8 {
@@ -19,18 +20,66 @@ pub fn cells_of(frame: Frame) -> List<List<Cell>> {
   })
 }
 
-// Returns a color's red, green and blue. Themes differ on the named ones, so these are xterm's.
+// Returns the column and row at which this text starts.
+pub fn place_of(frame: Frame, text: Str) -> (Int, Int) {
+  lines = frame.text().lines().map(line => copy line)
+  row = lines.find_where(line => line.contains(text)) else panic("it isn't on the screen")
+  (lines[row].cut_text(text).0.char_count(), row)
+}
+
+// Returns the first cell of a square's lower row, which is where its shading starts.
+pub fn corner_of(frame: Frame, square: Square) -> Cell {
+  cells_of(frame)[3 * square.row + 3][5 * square.column + 1]
+}
+
+// Returns the color behind each kind of ground in the legend, from plain sight to out of sight.
+pub fn legends_grounds(frame: Frame) -> List<Color> {
+  cells = cells_of(frame)
+  ["•  in plain sight", "_  only feet show", "·  out of sight"].map(entry => {
+    (x, y) = place_of(frame, entry)
+    cells[y][x].style.background
+  })
+}
+
+// Returns what a terminal of 80 by 24 shows after this output.
+pub fn shown_after(output: [u8]) -> Frame {
+  var pane = tui.Pane.new(80, 24, 0)
+  _ = pane.push(output)
+  pane.frame(0)
+}
+
+const xterms_sixteen: [[Int; 3]; 16] = [
+  [0, 0, 0],
+  [205, 0, 0],
+  [0, 205, 0],
+  [205, 205, 0],
+  [0, 0, 238],
+  [205, 0, 205],
+  [0, 205, 205],
+  [229, 229, 229],
+  [127, 127, 127],
+  [255, 0, 0],
+  [0, 255, 0],
+  [255, 255, 0],
+  [92, 92, 255],
+  [255, 0, 255],
+  [0, 255, 255],
+  [255, 255, 255],
+]
+
+const named: [Color; 8] = [:black, :red, :green, :yellow, :blue, :magenta, :cyan, :white]
+
+// Returns a color's red, green and blue. Themes differ on the first 16, so these are xterm's.
 fn channels(color: Color, usual: u8) -> [Int; 3] {
   match color {
     :usual => channels(:numbered(usual), usual)
-    :cyan => [0, 205, 205]
-    :yellow => [205, 205, 0]
     :numbered(entry) if entry >= 232 => [8 + 10 * (Int(entry) - 232); 3]
     :numbered(entry) if entry >= 16 => {
       (cube, levels) = (Int(entry) - 16, [0, 95, 135, 175, 215, 255])
       [levels[cube / 36], levels[cube / 6 % 6], levels[cube % 6]]
     }
-    else => panic("add this color here")
+    :numbered(entry) => xterms_sixteen[entry]
+    else => xterms_sixteen[named.find(color) else panic("the game has no true colors")]
   }
 }
 

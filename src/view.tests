@@ -5,7 +5,7 @@ import ./screens { Reasoner, Screen }
 import ./seeker
 import ./sight { Placing }
 import ./sketches { at, sketched }
-import ./themes { Cell, Theme, contrast }
+import ./themes { Cell, Theme, contrast, corner_of, place_of }
 import ./yard { Move }
 
 const left = "\x1b[D"
@@ -830,13 +830,6 @@ test "whatever a hider types early, the round goes as if they had aimed on their
   expect refusals > 0 and finds_while_aiming > 0
 }
 
-// Returns the column and row at which this text starts.
-fn place_of(frame: tui.Frame, text: Str) -> (Int, Int) {
-  lines = frame.text().lines().map(line => copy line)
-  row = lines.find_where(line => line.contains(text)) else panic("it isn't on the screen")
-  (lines[row].cut_text(text).0.char_count(), row)
-}
-
 // Returns the least contrast between a block of sheet and the cells that border it.
 fn contrast_around(cells: [List<Cell>], corner: (Int, Int), size: (Int, Int), theme: Theme) -> F64 {
   ((x, y), (width, height)) = (corner, size)
@@ -899,11 +892,6 @@ test "nothing is faint on any screen, whether the terminal is light or dark" {
   }
 
   expect faint.keys() == [] and replays > 0
-}
-
-// Returns the first cell of a square's lower row, which is where its shading starts.
-fn corner_of(frame: tui.Frame, square: Square) -> Cell {
-  themes.cells_of(frame)[3 * square.row + 3][5 * square.column + 1]
 }
 
 test "the shading stands out in a preview's plain sight, out of sight and beside feet" {
