@@ -68,8 +68,9 @@ fn after_a_whistle(term: Str) -> tui.Frame {
 
 test "with 16 colors, the three grounds differ, and each is as in the legend" {
   frame = after_a_whistle(each("xterm", "screen"))
+  cells = themes.cells_of(frame)
   grounds =
-    [at(0, 5), at(4, 4), at(0, 0)].map(square => themes.corner_of(frame, square).style.background)
+    [at(0, 5), at(4, 4), at(0, 0)].map(square => themes.corner_of(cells, square).style.background)
   expect grounds == themes.legends_grounds(frame)
   expect grounds[0] != grounds[1] and grounds[1] != grounds[2] and grounds[0] != grounds[2]
 }

@@ -28,8 +28,8 @@ pub fn place_of(frame: Frame, text: Str) -> (Int, Int) {
 }
 
 // Returns the first cell of a square's lower row, which is where its shading starts.
-pub fn corner_of(frame: Frame, square: Square) -> Cell {
-  cells_of(frame)[3 * square.row + 3][5 * square.column + 1]
+pub fn corner_of(cells: [List<Cell>], square: Square) -> Cell {
+  cells[3 * square.row + 3][5 * square.column + 1]
 }
 
 // Returns the color behind each kind of ground in the legend, from plain sight to out of sight.
@@ -46,6 +46,12 @@ pub fn shown_after(output: [u8]) -> Frame {
   var pane = tui.Pane.new(80, 24, 0)
   _ = pane.push(output)
   pane.frame(0)
+}
+
+// Returns the frame as it comes out on a terminal with these colors.
+pub fn shown_with(support: colors.ColorSupport, frame: Frame) -> Frame {
+  var display = tui.Display.new(tui.Modes { palette: support })
+  shown_after(display.draw(frame))
 }
 
 const xterms_sixteen: [[Int; 3]; 16] = [
@@ -107,9 +113,16 @@ pub fn Cell.ink_and_paper(self, theme: Theme) -> (F64, F64) {
   (luminance(ink), luminance(paper))
 }
 
+// Some terminals draw a bold named color as its bright one, so this takes the worse of the two.
 pub fn Cell.contrast(self, theme: Theme) -> F64 {
-  (ink, paper) = @ink_and_paper(theme)
-  contrast(ink, paper)
+  var brightened = self
+  if @style.bold and named.find(@style.color) is some(entry) {
+    brightened.style.color = :numbered(u8(entry + 8))
+  }
+
+  ((ink, paper), (bright_ink, bright_paper)) =
+    (@ink_and_paper(theme), brightened.ink_and_paper(theme))
+  min(contrast(ink, paper), contrast(bright_ink, bright_paper))
 }
 
 // Returns the hue of the cell's glyph in degrees, as Oklab has it, or none if it's nearly gray.

@@ -1,3 +1,4 @@
+import colors
 import ./grid { Square }
 import ./knowledge
 import ./round { Round }
@@ -13,7 +14,7 @@ const right = "\x1b[C"
 const escape = "\x1b[27u"
 
 // The program on a screen with no terminal.
-type Player { state: App, session: ui.Session }
+type Player { state: App, session: ui.Session, support: colors.ColorSupport = :ansi256 }
 
 fn Player.launched(seed: u64) -> Player {
   Player { state: App.new(seed), session: ui.Session.new((80, 24)) }
@@ -35,6 +36,9 @@ fn Player.new(seed: u64, level: Level = :hard) -> Player {
 fn Player.frame(edit self) -> tui.Frame {
   @session.render((edit provider) => with ui.View = edit provider { show(edit @state) })
 }
+
+// Returns the frame in the colors that the player's terminal is sent.
+fn Player.shown(edit self) -> tui.Frame { themes.shown_with(@support, @frame()) }
 
 fn Player.screen(edit self) -> Text { @frame().text() }
 
@@ -517,10 +521,11 @@ test "the rules explain the whistle" {
 test "the title screen and the rules fit, and nothing on them is faint" {
   theme = each(Theme.all)
   var player = Player.new(1, each(Level.all))
+  player.support = each(:ansi256, :ansi16)
   for keys in ["", "1?"] {
     screen = player.press(keys)
     expect screen.contains("q quit") and not screen.contains("…")
-    expect faint_glyphs(player.frame(), theme).keys() == []
+    expect player.faint_glyphs(theme).keys() == []
   }
 }
 
@@ -862,16 +867,17 @@ test "the legend's sheet stands out from its surroundings, light or dark" {
   expect contrast_around(themes.cells_of(frame), swatch, (3, 1), theme) >= 7.0
 }
 
-// Returns the glyphs whose contrast is under 3 to 1, which is WCAG's least for a graphic. Of those
-// on the yard's ground, it looks only at the shading.
-fn faint_glyphs(frame: tui.Frame, theme: Theme) -> Set<Char> {
-  grounds = sight.Visibility.all.map(visibility => board.ground_style(visibility).background)
+// Returns the glyphs whose contrast is under 3 to 1, which is WCAG's least for a graphic. On the
+// yard's ground it leaves out the washing, and in 256 colors the small marks too.
+fn Player.faint_glyphs(edit self, theme: Theme) -> Set<Char> {
+  frame = @shown()
+  grounds = if frame.text().contains("only feet show") { themes.legends_grounds(frame) } else { [] }
+  left_out = (if @support is :ansi16 { "█▌▐▚╵─" } else { "█▌▐▚╵─•_·!" }).char_list()
   var faint = Set<Char>()
   for row in themes.cells_of(frame) {
     for cell in row {
       if cell.glyph == ' ' { continue }
-      is_on_ground = cell.style.color is not :usual and grounds.has(cell.style.background)
-      if is_on_ground and cell.glyph != '░' { continue }
+      if grounds.has(cell.style.background) and left_out.has(cell.glyph) { continue }
       if cell.contrast(theme) < 3.0 { faint.add(cell.glyph) }
     }
   }
@@ -883,15 +889,39 @@ test "nothing is faint on any screen, whether the terminal is light or dark" {
   set_time_limit(120s)
   (theme, seed) = (each(Theme.all), each(0..2))
   var player = Player.new(u64(seed)), rng = random.new(seed), replays = 0
-  var faint = faint_glyphs(player.frame(), theme)
+  player.support = each(:ansi256, :ansi16)
+  var faint = player.faint_glyphs(theme)
   _ = player.press(if seed == 0 { "1" } else { "2" })
   for _ in 0..300 {
-    faint.add_all(faint_glyphs(player.frame(), theme))
+    faint.add_all(player.faint_glyphs(theme))
     if player.state.stage is :replay(_, _) { replays += 1 }
     _ = (player.press(Input.all[rng.below(Input.all.size)].keys), player.wait(1s))
   }
 
   expect faint.keys() == [] and replays > 0
+}
+
+test "on every screen, the three grounds differ, and each square has the legend's for its mark" {
+  set_time_limit(120s)
+  seed = each(0..2)
+  var player = Player.new(u64(seed)), rng = random.new(seed), marks_seen = Set<Str>()
+  player.support = each(:ansi256, :ansi16)
+  _ = player.press(if seed == 0 { "1" } else { "2" })
+  for _ in 0..100 {
+    frame = player.shown()
+    (cells, grounds) = (themes.cells_of(frame), themes.legends_grounds(frame))
+    expect grounds[0] != grounds[1] and grounds[1] != grounds[2] and grounds[0] != grounds[2]
+    for kind, mark in ["•", "_", "·"] {
+      for square in Screen.new(frame.text()).squares_with(mark) {
+        expect corner_of(cells, square).style.background == grounds[kind]
+        marks_seen.add(mark)
+      }
+    }
+
+    _ = (player.press(Input.all[rng.below(Input.all.size)].keys), player.wait(1s))
+  }
+
+  expect marks_seen.size == 3
 }
 
 test "the shading stands out in a preview's plain sight, out of sight and beside feet" {
@@ -902,9 +932,10 @@ test "the shading stands out in a preview's plain sight, out of sight and beside
   )
 
   var player = Player.seeking(7, :medium)
+  player.support = each(:ansi256, :ansi16)
   _ = player.press(keys)
   expect Screen.new(player.wait(computer_pause)).squares_with(mark).has(square)
-  shading = corner_of(player.frame(), square)
+  shading = corner_of(themes.cells_of(player.shown()), square)
   expect shading.glyph == '░' and shading.contrast(each(Theme.all)) >= 3.0
 }
 
@@ -1350,8 +1381,9 @@ test "each answer to w fits beside the longest news, and isn't faint" {
   )
 
   var player = Player.new(1)
+  player.support = each(:ansi256, :ansi16)
   player.state.stage = :seeking(Seeking.of(looks_along([at(4, 4)], [dog])[0], :hard))
   screen = player.press(keys)
   expect screen.contains(news) and screen.contains(answer) and not screen.contains("…")
-  expect faint_glyphs(player.frame(), theme).keys() == []
+  expect player.faint_glyphs(theme).keys() == []
 }
