@@ -6,6 +6,7 @@
 import extra/tui { Color, Frame, Style }
 import ./grid { Direction, Square }
 import ./knowledge { Look }
+import ./palette { Palette }
 import ./sight { Sight, Visibility }
 import ./yard { Mover, Piece, Searcher, Yard }
 
@@ -42,19 +43,6 @@ fn Picture.has_figure(self, square: Square) -> Bool {
   [@yard.mum, @yard.dad].has(square) or @child == square or @dog == square or @feet.has(square)
 }
 
-table ground_color(visibility: Visibility) -> Color {
-  :plain  => :numbered(107)
-  :feet   => :numbered(22)
-  :hidden => :numbered(234)
-}
-
-// No one purple shows on all three grounds, so the legend's is darkened or lightened to suit.
-pub table shade_color(visibility: Visibility) -> Color {
-  :plain  => :numbered(55)
-  :feet   => :numbered(177)
-  :hidden => :numbered(135)
-}
-
 pub table ground_mark(visibility: Visibility) -> Str {
   :plain  => "•"
   :feet   => "_"
@@ -68,9 +56,9 @@ table arrow(direction: Direction) -> Str {
   :right => "→"
 }
 
-pub fn ground_style(visibility: Visibility) -> Style {
-  color: Color = if visibility is :hidden { :numbered(243) } else { :numbered(230) }
-  Style { color, background: ground_color(visibility) }
+pub fn ground_style(palette: Palette, visibility: Visibility) -> Style {
+  ground = palette.ground(visibility)
+  Style { color: ground.mark, background: ground.color }
 }
 
 // The yard's colors are chosen for dark ground, and the terminal's own background may be white. So
@@ -83,12 +71,15 @@ pub const towel_color: Color = :numbered(210)
 pub const wood = Style { color: :numbered(137) }
 
 pub const feet_glyph = "┘ └"
-pub const feet_style = Style { color: :numbered(16), background: :numbered(223), bold: true }
-pub const child_style = Style { color: :numbered(16), background: :numbered(208), bold: true }
+pub const feet_color: Color = :numbered(223)
+const child_color: Color = :numbered(208)
 pub const trail_style = Style { color: :numbered(214), background: :numbered(52), bold: true }
-pub const risk_style = Style { color: :numbered(203), bold: true }
-const dog_style = Style { color: :numbered(231), background: :numbered(94), bold: true }
-const searcher_style = Style { color: :numbered(231), background: :numbered(25), bold: true }
+
+pub fn feet_style(palette: Palette) -> Style {
+  Style { ..palette.dark_ink, background: feet_color }
+}
+
+pub fn risk_style(palette: Palette) -> Style { Style { color: palette.risk, bold: true } }
 
 // Returns the key that picks a searcher or a piece, as it's printed on the board.
 pub fn label(mover: Mover) -> Char {
@@ -111,31 +102,30 @@ pub fn middle(square: Square) -> (Int, Int) {
   (square.column * square_width + 3, square.row * square_height + 2)
 }
 
-pub fn draw(edit frame: Frame, picture: Picture) {
+pub fn draw(edit frame: Frame, palette: Palette, picture: Picture) {
   view = sight.sight_in(picture.yard)
   draw_fence(edit frame)
   for square in grid.squares() {
-    draw_ground(edit frame, view, square, picture.shaded.has(square))
+    draw_ground(edit frame, palette, view, square, picture.shaded.has(square))
   }
 
   for index, piece in picture.yard.washing {
-    draw_piece(edit frame, view, piece, :piece(index), picture.selected == :piece(index))
+    draw_piece(edit frame, palette, view, piece, :piece(index), picture.selected == :piece(index))
   }
 
-  draw_marks(edit frame, view, picture)
-  for searcher in Searcher.all { draw_searcher(edit frame, picture, searcher) }
-  for square in picture.feet { draw_figure(edit frame, square, feet_glyph, feet_style) }
+  draw_marks(edit frame, palette, view, picture)
+  for searcher in Searcher.all { draw_searcher(edit frame, palette, picture, searcher) }
+  for square in picture.feet {
+    draw_figure(edit frame, square, feet_glyph, feet_style(palette))
+  }
+
   if picture.child is some(child) {
-    draw_figure(
-      edit frame,
-      child,
-      if picture.is_players_child { "You" } else { "Kid" },
-      child_style,
-    )
+    figure = if picture.is_players_child { "You" } else { "Kid" }
+    draw_figure(edit frame, child, figure, Style { ..palette.dark_ink, background: child_color })
   }
 
-  if picture.dog is some(dog) { draw_dog(edit frame, picture, dog) }
-  if picture.bark is some(bark) { draw_bark(edit frame, picture.yard, bark) }
+  if picture.dog is some(dog) { draw_dog(edit frame, palette, picture, dog) }
+  if picture.bark is some(bark) { draw_bark(edit frame, palette, picture.yard, bark) }
 }
 
 fn draw_fence(edit frame: Frame) {
@@ -149,29 +139,39 @@ fn draw_fence(edit frame: Frame) {
   }
 }
 
-fn draw_ground(edit frame: Frame, view: Sight, square: Square, is_shaded: Bool) {
+fn draw_ground(edit frame: Frame, palette: Palette, view: Sight, square: Square, is_shaded: Bool) {
   (x, y) = middle(square)
-  style = ground_style(view.at(square))
+  style = ground_style(palette, view.at(square))
   frame.put(x - 2, y - 1, "     ", style)
   frame.put(x - 2, y, if is_shaded { "░░ ░░" } else { "     " }, Style {
     ..style,
-    color: shade_color(view.at(square)),
+    color: palette.ground(view.at(square)).shading,
   })
 
   frame.put(x, y, ground_mark(view.at(square)), style)
   if square.toward(:down) is not none {
-    frame.put(x - 2, y + 1, "─────", Style { ..wood, background: under_line(view, square) })
+    frame.put(x - 2, y + 1, "─────", Style {
+      ..wood,
+      background: under_line(palette, view, square),
+    })
   }
 }
 
 // Returns the color of the ground between a square and the one below it.
-fn under_line(view: Sight, above: Square) -> Color {
+fn under_line(palette: Palette, view: Sight, above: Square) -> Color {
   below = Square { ..above, row: above.row + 1 }
-  ground_color(sight.dimmer(view.at(above), view.at(below)))
+  palette.ground(sight.dimmer(view.at(above), view.at(below))).color
 }
 
 // A sheet hangs down into the squares below its line, and a towel has only a fringe there.
-fn draw_piece(edit frame: Frame, view: Sight, piece: Piece, mover: Mover, is_selected: Bool) {
+fn draw_piece(
+  edit frame: Frame,
+  palette: Palette,
+  view: Sight,
+  piece: Piece,
+  mover: Mover,
+  is_selected: Bool,
+) {
   (color, top, hem) = match piece.cloth {
     :sheet => (sheet_color, ["▐████", "█████", "████▌"][..], ["▐████", "█████", "████▌"][..])
     :towel => (towel_color, ["▐▚▚▚▚", "▚▚▚▚▌"][..], [" ╵╵╵╵", "╵╵╵╵ "][..])
@@ -182,20 +182,25 @@ fn draw_piece(edit frame: Frame, view: Sight, piece: Piece, mover: Mover, is_sel
     above = Square { column: piece.start + peg, row: piece.line }
     below = Square { ..above, row: piece.line + 1 }
     (x, y) = middle(above)
-    frame.put(x - 2, y + 1, top[peg], Style { ..cloth, background: under_line(view, above) })
-    frame.put(x - 2, y + 2, hem[peg], Style { ..cloth, background: ground_color(view.at(below)) })
+    frame.put(x - 2, y + 1, top[peg], Style {
+      ..cloth,
+      background: under_line(palette, view, above),
+    })
+
+    ground = palette.ground(view.at(below))
+    frame.put(x - 2, y + 2, hem[peg], Style { ..cloth, background: ground.color })
   }
 
   (x, y) = middle(Square { column: piece.start, row: piece.line })
   name = if is_selected { "‹{label(mover)}›" } else { " {label(mover)} " }
-  tag = Style { color: :numbered(16), background: cloth.color, bold: true }
+  tag = Style { ..palette.dark_ink, background: cloth.color }
   frame.put(x - 3 + piece.cloth.pegs * square_width / 2, y + 1, name, tag)
 }
 
-fn draw_marks(edit frame: Frame, view: Sight, picture: Picture) {
+fn draw_marks(edit frame: Frame, palette: Palette, view: Sight, picture: Picture) {
   for square in picture.risky {
     (x, y) = middle(square)
-    style = Style { ..risk_style, background: ground_color(view.at(square)) }
+    style = Style { ..risk_style(palette), background: palette.ground(view.at(square)).color }
     if picture.has_figure(square) or picture.trail.has(square) {
       frame.put(x - 2, y - 1, "!", style)
     } else {
@@ -213,12 +218,12 @@ fn draw_marks(edit frame: Frame, view: Sight, picture: Picture) {
   }
 }
 
-fn draw_searcher(edit frame: Frame, picture: Picture, searcher: Searcher) {
+fn draw_searcher(edit frame: Frame, palette: Palette, picture: Picture, searcher: Searcher) {
   square = picture.yard.square_of(searcher)
   style = if picture.selected == :searcher(searcher) {
     Style { color: selected_color, background: :numbered(16), bold: true, reverse: true }
   } else {
-    searcher_style
+    palette.searcher
   }
 
   draw_figure(edit frame, square, searcher.title, style)
@@ -229,18 +234,18 @@ fn draw_searcher(edit frame: Frame, picture: Picture, searcher: Searcher) {
 }
 
 // The dog makes room for anyone else on its square.
-fn draw_dog(edit frame: Frame, picture: Picture, dog: Square) {
+fn draw_dog(edit frame: Frame, palette: Palette, picture: Picture, dog: Square) {
   (x, y) = middle(dog)
   has_company = picture.child == dog or picture.yard.mum == dog or picture.yard.dad == dog
-  frame.put(x - 1, if has_company { y - 1 } else { y }, "dog", dog_style)
+  frame.put(x - 1, if has_company { y - 1 } else { y }, "dog", palette.dog)
 }
 
 // This leaves one cell of the row, on the side where a towel's fringe would still show.
-fn draw_bark(edit frame: Frame, scene: Yard, bark: Square) {
+fn draw_bark(edit frame: Frame, palette: Palette, scene: Yard, bark: Square) {
   (x, y) = middle(bark)
   is_under_an_end =
     scene.washing.any(piece => piece.line == bark.row - 1 and piece.end() == bark.column + 1)
-  frame.put(if is_under_an_end { x - 1 } else { x - 2 }, y - 1, "woof", dog_style)
+  frame.put(if is_under_an_end { x - 1 } else { x - 2 }, y - 1, "woof", palette.dog)
 }
 
 fn draw_figure(edit frame: Frame, square: Square, figure: Str, style: Style) {

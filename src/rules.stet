@@ -53,8 +53,8 @@ fn draw_banner(edit frame: Frame) {
       frame.put(column, row, "▚".repeat(10), on_backdrop(board.towel_color))
     }
 
-    frame.put(column + 3, 4, "│ │", on_backdrop(board.feet_style.background))
-    frame.put(column + 2, 5, "─┘ └─", on_backdrop(board.feet_style.background))
+    frame.put(column + 3, 4, "│ │", on_backdrop(board.feet_color))
+    frame.put(column + 2, 5, "─┘ └─", on_backdrop(board.feet_color))
   }
 }
 

@@ -1,39 +1,45 @@
 // The column beside the board: the whistle, the tips, how far the round has gone, and what the
 // marks mean.
 import extra/term_ui as ui
-import extra/tui { Color, Run, Style }
+import extra/tui { Run, Style }
 import ./board { Picture }
+import ./palette { Palette }
 import ./round
 import ./sight { Visibility }
 import ./tips { Request, Tips }
 
 pub const width = 27
 
-// These show on both white and black, which a theme's own yellow and cyan may not.
-const bar_color: Color = :numbered(136)
-pub const key_style = Style { color: :numbered(30), bold: true }
-
 pub const notice_style = Style { bold: true, reverse: true }
 
-pub fn show(heading: Str, has_whistled: Bool?, tips: Tips?, moves_made: Int, picture: Picture) {
+pub fn key_style(palette: Palette) -> Style { Style { color: palette.key, bold: true } }
+
+pub fn show(
+  palette: Palette,
+  heading: Str,
+  has_whistled: Bool?,
+  tips: Tips?,
+  moves_made: Int,
+  picture: Picture,
+) {
   ui.column(width: :fixed(width), () => {
     ui.label(" {heading}", style: Style { bold: true })
-    if has_whistled is some(is_used_up) { show_whistle(is_used_up) }
+    if has_whistled is some(is_used_up) { show_whistle(palette, is_used_up) }
     if tips is some(supply) { show_tips(supply) } else { ui.label("") }
     ui.label(" {(round.turns - moves_made).with_noun("move", "moves")} until supper")
     ui.styled_text([
-      Run { text: " {"■".repeat(round.turns - moves_made)}", style: Style { color: bar_color } },
+      Run { text: " {"■".repeat(round.turns - moves_made)}", style: Style { color: palette.bar } },
       Run { text: "·".repeat(moves_made), style: Style { dim: true } },
     ])
 
-    show_legend(picture)
+    show_legend(palette, picture)
   })
 }
 
 // The key is here because the seeker's row of keys is full.
-fn show_whistle(is_used_up: Bool) {
+fn show_whistle(palette: Palette, is_used_up: Bool) {
   ui.styled_text([
-    Run { text: " w", style: key_style },
+    Run { text: " w", style: key_style(palette) },
     Run { text: if is_used_up { " whistle: used up" } else { " whistle: ready" } },
   ])
 }
@@ -50,20 +56,23 @@ table notice(request: Request?) -> Str {
   some(:refused) => " No tips left. "
 }
 
-fn show_legend(picture: Picture) {
+fn show_legend(palette: Palette, picture: Picture) {
   ui.column(padding: (0, 1), style: board.backdrop, () => {
-    ground_entry(:plain, "in plain sight")
-    ground_entry(:feet, "only feet show")
-    ground_entry(:hidden, "out of sight")
+    ground_entry(palette, :plain, "in plain sight")
+    ground_entry(palette, :feet, "only feet show")
+    ground_entry(palette, :hidden, "out of sight")
     ui.label("")
     entry("███", Style { color: board.sheet_color }, "sheet: hides all")
     entry("▚▚▚", Style { color: board.towel_color }, "towel: shows feet")
-    entry(board.feet_glyph, board.feet_style, "the kid's or the dog's")
+    entry(board.feet_glyph, board.feet_style(palette), "the kid's or the dog's")
     ui.label("")
     if not picture.trail.is_empty() { entry(" → ", board.trail_style, "the kid's route") }
-    if not picture.risky.is_empty() { entry(" ! ", board.risk_style, "one move from sight") }
+    if not picture.risky.is_empty() {
+      entry(" ! ", board.risk_style(palette), "one move from sight")
+    }
+
     if not picture.shaded.is_empty() {
-      entry("░░░", Style { color: board.shade_color(:hidden) }, "the kid could be here")
+      entry("░░░", Style { color: palette.hidden.shading }, "the kid could be here")
       ui.label("     ({picture.shaded.size.with_noun("square", "squares")})", style: Style {
         dim: true,
       })
@@ -71,8 +80,8 @@ fn show_legend(picture: Picture) {
   })
 }
 
-fn ground_entry(visibility: Visibility, meaning: Str) {
-  entry(" {board.ground_mark(visibility)} ", board.ground_style(visibility), meaning)
+fn ground_entry(palette: Palette, visibility: Visibility, meaning: Str) {
+  entry(" {board.ground_mark(visibility)} ", board.ground_style(palette, visibility), meaning)
 }
 
 fn entry(mark: Str, style: Style, meaning: Str) {

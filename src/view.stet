@@ -7,6 +7,7 @@ import ./board { Picture }
 import ./grid { Direction }
 import ./hiding { Choosing, Hiding }
 import ./level { Level }
+import ./palette { Palette }
 import ./replay { Replay }
 import ./round { Whistle }
 import ./rules
@@ -39,7 +40,7 @@ data Page {
 }
 
 // This runs again after every key or timer, so it changes the state only inside a handler.
-pub fn show(edit state: App) {
+pub fn show(edit state: App, palette: Palette) {
   ui.with_size((columns, rows) => {
     if columns < min_columns or rows < min_rows {
       ui.text(
@@ -48,7 +49,7 @@ pub fn show(edit state: App) {
     } else {
       ui.row(() => {
         ui.spacer()
-        ui.column(width: :fixed(min_columns), () => show_stage(edit state))
+        ui.column(width: :fixed(min_columns), () => show_stage(edit state, palette))
         ui.spacer()
       })
     }
@@ -57,26 +58,26 @@ pub fn show(edit state: App) {
   if is_letter_pressed('q') { ui.quit() }
 }
 
-fn show_stage(edit state: App) {
-  if state.shows_rules { return show_rules(edit state) }
+fn show_stage(edit state: App, palette: Palette) {
+  if state.shows_rules { return show_rules(edit state, palette) }
   match edit state.stage {
-    :menu => return show_menu(edit state)
+    :menu => return show_menu(edit state, palette)
     :seeking(game) => {
-      show_page(seeking_page(game), state.level, state.shows_shading)
+      show_page(seeking_page(game), state.level, state.shows_shading, palette)
       handle_seeking(edit game, edit state.rng)
     }
     :choosing(start) => {
-      show_page(choosing_page(start), state.level, state.shows_shading)
+      show_page(choosing_page(start), state.level, state.shows_shading, palette)
       if pressed_arrow() is some(direction) { start.aim_at(direction) }
       if is_letter_pressed('t') { start.ask_for_tip() }
       if is_confirm_pressed() and start.confirm() is some(game) { state.stage = :hiding(game) }
     }
     :hiding(game) => {
-      show_page(hiding_page(game), state.level, state.shows_shading)
+      show_page(hiding_page(game), state.level, state.shows_shading, palette)
       handle_hiding(edit game, edit state.rng)
     }
     :replay(ended, side) => {
-      show_page(replay_page(ended, side), state.level, state.shows_shading)
+      show_page(replay_page(ended, side), state.level, state.shows_shading, palette)
       handle_replay(edit ended)
       if pressed_rematch(side) is some(next_side) { state.start(next_side) }
       if ui.is_pressed(:char('0')) { state.stage = :menu }
@@ -88,14 +89,14 @@ fn show_stage(edit state: App) {
   if ui.is_pressed(:char('?')) { state.shows_rules = true }
 }
 
-fn show_menu(edit state: App) {
+fn show_menu(edit state: App, palette: Palette) {
   rules.show(gap: 1)
   ui.column(padding: (4, 1), () => {
     show_levels(state.level)
     show_tally(state)
   })
 
-  ui.row(padding: (3, 0), () => show_keys([
+  ui.row(padding: (3, 0), () => show_keys(palette, [
     ("← →", "level"),
     ("1", "play the seeker"),
     ("2", "play the hider"),
@@ -134,16 +135,16 @@ fn show_tally(state: App) {
 }
 
 // The round waits while these are shown, since its timers aren't drawn.
-fn show_rules(edit state: App) {
+fn show_rules(edit state: App, palette: Palette) {
   rules.show(gap: 0)  // There's no room for gaps on this page.
   rules.explain_help()
-  ui.row(padding: (3, 0), () => show_keys([("Enter", "back to the yard"), ("q", "quit")]))
+  ui.row(padding: (3, 0), () => show_keys(palette, [("Enter", "back to the yard"), ("q", "quit")]))
   if is_confirm_pressed() or ui.is_pressed(:escape) or ui.is_pressed(:char('?')) {
     state.shows_rules = false
   }
 }
 
-fn show_page(take page: Page, level: Level, shows_shading: Bool) {
+fn show_page(take page: Page, level: Level, shows_shading: Bool, palette: Palette) {
   if not shows_shading { page.picture.shaded = Set() }
 
   ui.row(() => {
@@ -154,15 +155,15 @@ fn show_page(take page: Page, level: Level, shows_shading: Bool) {
 
   ui.row(gap: 1, () => {
     ui.canvas(:fixed(board.width), :fixed(board.height), (edit frame) => {
-      board.draw(edit frame, page.picture)
+      board.draw(edit frame, palette, page.picture)
     })
 
-    sidebar.show(page.heading, page.has_whistled, page.tips, page.moves_made, page.picture)
+    sidebar.show(palette, page.heading, page.has_whistled, page.tips, page.moves_made, page.picture)
   })
 
   show_news(page.news, page.whistled)
   ui.label(" {page.prompt}", style: Style { bold: true })
-  show_keys(page.keys + [("s", "shading"), ("?", "rules"), ("q", "quit")])
+  show_keys(palette, page.keys + [("s", "shading"), ("?", "rules"), ("q", "quit")])
 }
 
 // A turn's news can take both rows, so the whistle goes beside the first, which is the shorter.
@@ -180,10 +181,10 @@ fn show_news(news: [Text], whistled: Whistle?) {
   })
 }
 
-fn show_keys(keys: [(Text, Text)]) {
+fn show_keys(palette: Palette, keys: [(Text, Text)]) {
   var runs = List<Run>()
   for (key, action) in keys {
-    runs.push(Run { text: " {key}", style: sidebar.key_style })
+    runs.push(Run { text: " {key}", style: sidebar.key_style(palette) })
     runs.push(Run { text: " {action} ", style: Style { dim: true } })
   }
 

@@ -34,7 +34,9 @@ fn Player.new(seed: u64, level: Level = :hard) -> Player {
 }
 
 fn Player.frame(edit self) -> tui.Frame {
-  @session.render((edit provider) => with ui.View = edit provider { show(edit @state) })
+  @session.render((edit provider) => with ui.View = edit provider {
+    show(edit @state, palette.full)
+  })
 }
 
 // Returns the frame in the colors that the player's terminal is sent.
