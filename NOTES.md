@@ -54,4 +54,5 @@
 - A seed fixes each round's yard, whichever side and level is played, however the earlier rounds went and however often the title is visited. On one level, the same moves then meet the same luck.
 - Every screen is readable on a white background and on a black one. The title's banner and the legend are drawn on black, whatever the terminal's own colors.
 - In 256 colors, the shading has a contrast of at least 3 to 1 on each ground. It's the legend's purple, darker in plain sight and lighter where only feet show.
+- With 16 colors, the ground is green in plain sight, blue where only feet show and black out of sight, on the board and in the legend alike. The shading is cyan, or blue in plain sight. It and every word have at least 3 to 1, on white and on black.
 - In a window under 80 by 24, the game waits and only quitting works.

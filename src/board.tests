@@ -4,7 +4,7 @@ import ./sketches { at, sketched }
 
 fn drawn(picture: Picture) -> List<Text> {
   var frame = Frame.new((width, height))
-  draw(edit frame, palette.full, picture)
+  draw(edit frame, Palette.of(:ansi256), picture)
   frame.text().lines().map(line => copy line)
 }
 

@@ -7,7 +7,7 @@ import screen_io { ScreenIo }
 import terminal
 import extra/term_ui as ui
 import ./app { App }
-import ./palette
+import ./palette { Palette }
 import ./view
 
 // Feet Beneath the Sheets, a game of hide-and-seek among the washing.
@@ -23,9 +23,10 @@ const time_to_stop = 5s
 // Takes over the terminal, runs the view until it ends, and then puts the terminal back.
 fn run_on_screen(edit app: App) -> ui.Ending {
   (ending, received) = terminal.full_screen(time_to_stop, screen => with ScreenIo = screen.io() {
+    palette = Palette.of(ScreenIo.palette())
     options = ui.Options { uses_mouse: false, uses_alt: false }
     ui.run(edit app, options, (edit draft, edit provider) => with ui.View = edit provider {
-      view.show(edit draft, palette.full)
+      view.show(edit draft, palette)
     })
   })
 

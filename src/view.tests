@@ -35,7 +35,7 @@ fn Player.new(seed: u64, level: Level = :hard) -> Player {
 
 fn Player.frame(edit self) -> tui.Frame {
   @session.render((edit provider) => with ui.View = edit provider {
-    show(edit @state, palette.full)
+    show(edit @state, Palette.of(@support))
   })
 }
 
