@@ -445,6 +445,43 @@ test "a round ends with its result, and then replays itself" {
   expect player.press(left).contains("20 moves")
 }
 
+// Returns a hider on Hard, who has kept still on seed 7 and has just been found.
+fn just_found() -> Player {
+  var player = Player.new(7, :hard)
+  _ = (player.press("2"), player.keep_still())
+  expect player.screen().contains("found you in 13 moves")
+  player
+}
+
+test "the arrows do nothing while the round is over, and the replay starts on time" {
+  var player = just_found()
+  ending = player.screen()
+  expect ending.contains("The round is over")
+  expect player.press(right) == ending and player.press(left) == ending
+  expect ending.contains("\n Space play  r rematch") and not ending.contains("← →")
+  expect player.wait(2499ms) == ending
+
+  start = player.wait(1ms)
+  expect start.contains("Replay") and start.contains("Ready or not")
+  expect start.contains("← → step  Space pause")
+  expect player.wait(replay_pace).contains("Sheet M slid left.")
+  paused = player.press(left)
+  expect paused.contains("Ready or not") and paused.contains("← → step  Space play")
+  expect player.wait(10s) == paused
+}
+
+test "while the round is over, Space starts the replay at once, and r, x and 0 leave" {
+  (key, shown) = each(
+    (" ", "Ready or not"),
+    ("r", "Hide here?"),
+    ("x", "You're seeking"),
+    ("0", "play the hider"),
+  )
+
+  screen = just_found().press(key)
+  expect screen.contains(shown) and screen.contains("Space pause") == (key == " ")
+}
+
 test "after a round, r plays the same side again and x swaps" {
   (key, heading) = each(("r", "You're seeking"), ("x", "You're hiding"))
   var player = after_an_idle_search()
