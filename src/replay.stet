@@ -17,7 +17,15 @@ pub type Replay {
   pub readonly motion: Motion = :opening,
 }
   claim @at < @round.route.size
+  claim if @motion is :opening { @at == @round.route.size - 1 }
   claim @shadings.size == @round.route.size and are_shadings_of(@shadings, @round.known.looks)
+
+  // The only way out of the opening is to play from the start.
+  claim every method {
+    if old @motion is :opening {
+      identical(self, old self) or (@at == 0 and (@motion is :playing or @round.route.size == 1))
+    }
+  }
 
 spec fn are_shadings_of(shadings: [Set<Square>], looks: [Look]) -> Bool {
   shadings.size <= looks.size and every at in 0..shadings.size {
@@ -28,7 +36,7 @@ spec fn are_shadings_of(shadings: [Set<Square>], looks: [Look]) -> Bool {
 }
 
 pub fn Replay.new(ended: Round) -> Replay {
-  claim identical(result.round, ended)
+  claim identical(result.round, ended) and result.motion is :opening
 
   var known = Knowledge.new(ended.known.looks[0])
   var shadings: List<Set<Square>> = [known.shading()]
@@ -49,8 +57,9 @@ fn Replay.is_at_end(self) -> Bool { @at == @round.route.size - 1 }
 
 // Plays the next look, or the first if it's at the end.
 pub fn Replay.play(edit self) {
+  @motion = :playing
   @at = if @is_at_end() { 0 } else { @at + 1 }
-  @motion = if @is_at_end() { :paused } else { :playing }
+  if @is_at_end() { @motion = :paused }
 }
 
 pub fn Replay.play_or_pause(edit self) {

@@ -470,6 +470,33 @@ test "the arrows do nothing while the round is over, and the replay starts on ti
   expect player.wait(10s) == paused
 }
 
+test "whatever else is pressed as a round ends, its replay starts as it would with no key" {
+  (side, is_found) = (each(Side.seeker, Side.hider), each(true, false))
+  keyboard = [
+    left,
+    right,
+    arrow_keys(:up),
+    arrow_keys(:down),
+    escape,
+    "\r",
+    "\t",
+    "1",
+    "a",
+    "t",
+    "w",
+  ]
+  for seed in 0..10 {
+    var typing = at_the_end(side, is_found), silent = copy typing, rng = random.new(seed)
+    expect typing.screen() == silent.screen()
+    for key in rng.sample(keyboard, 4) {
+      expect typing.press(key) == silent.screen()
+      _ = (typing.wait(opening_time / 4), silent.wait(opening_time / 4))
+    }
+
+    expect typing.screen().contains("Ready or not") and typing.screen().contains("Space pause")
+  }
+}
+
 test "while the round is over, Space starts the replay at once, and r, x and 0 leave" {
   (key, shown) = each(
     (" ", "Ready or not"),
