@@ -17,6 +17,7 @@
 11. A whistle never changes the luck. With the same moves, the kid and the dog take the same steps.
 12. On Easy and Medium, the computer never passes up a move that would put every shaded square in plain sight.
 13. The prompt says that a move is being held exactly when a legal one is, and gives away nothing unseen.
+14. Unless the player leaves it, a round's end leads into its replay.
 
 ## Other rules
 - A find takes plain sight, so feet aren't enough. The hider wins by lasting through the seeker's 20th move.
@@ -46,6 +47,7 @@
 - The latest answer to `w` stays on the screen until the player's next move is made.
 - "woof" is in the upper half of its square, in front of the hem of any washing, and some of that hem still shows.
 - The replay tells only of a whistle that the dog barked at. It has the shading as it was after the bark, and draws the dog itself in place of "woof".
+- "The round is over" shows for two and a half seconds, or until Space. Meanwhile ← and → do nothing, and aren't offered. Opening the rules starts that wait afresh.
 - The tally counts a round once, when it ends, with or without tips.
 - An aim that's set while Mum and Dad are thinking is drawn at once, and the prompt judges it after their move. Until it's confirmed, the child is found or missed on its old square.
 - The shading starts on. It assumes nothing about how the child or the dog likes to move.

@@ -66,12 +66,15 @@ pub fn Replay.play_or_pause(edit self) {
   if @motion is :playing { @motion = :paused } else { @play() }
 }
 
+// These two do nothing during the opening, where an arrow may have been meant for the round.
 pub fn Replay.back(edit self) {
+  if @motion is :opening { return }
   if @at > 0 { @at -= 1 }
   @motion = :paused
 }
 
 pub fn Replay.forward(edit self) {
+  if @motion is :opening { return }
   if not @is_at_end() { @at += 1 }
   @motion = :paused
 }

@@ -39,14 +39,16 @@ test "the trail has an arrow for each square that the child has left so far" {
   var replay = Replay.new(short_round().0)
   expect replay.picture().trail
     == Map.of_pairs([(at(5, 3), Direction.left), (at(4, 3), Direction.up)])
-  replay.back()
-  replay.back()
+  for _ in 0..6 { replay.play() }
   expect replay.picture().trail == Map.of_pairs([(at(5, 3), Direction.left)])
 }
 
 test "stepping pauses it, and stops at both ends" {
   var replay = Replay.new(short_round().0)
+  replay.play()
   replay.forward()
+  expect replay.at == 1 and replay.motion is :paused
+  for _ in 0..7 { replay.forward() }
   expect replay.at == 7 and replay.motion is :paused
   replay.play_or_pause()
   expect replay.at == 0 and replay.motion is :playing

@@ -279,6 +279,7 @@ fn replay_page(ended: Replay, side: Side) -> Page {
 
   is_found = ended.round.phase() is :found
   moves = ended.round.moves_made().with_noun("move", "moves")
+  arrows: List<(Text, Text)> = if ended.motion is :opening { [] } else { [("← →", "step")] }
   Page {
     heading: if ended.motion is :opening { "The round is over" } else { "Replay" },
     picture: Picture { ..ended.picture(), is_players_child: side is :hider },
@@ -291,8 +292,7 @@ fn replay_page(ended: Replay, side: Side) -> Page {
       (:hider, true) => "Mum and Dad found you in {moves}. You lose."
       (:hider, false) => "Supper time, and they never found you. You win!"
     },
-    keys: [
-      ("← →", "step"),
+    keys: arrows + [
       ("Space", if ended.motion is :playing { "pause" } else { "play" }),
       ("r", "rematch"),
       ("x", "swap"),

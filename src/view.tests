@@ -151,7 +151,7 @@ test "the hider's pages and the replay show the level, and r and x keep it" {
   var player = Player.new(7, level)
   var screens: List<Text> = [player.press("2")]
   screens.append(player.keep_still())
-  for keys in [left, right, each("r", "x")] { screens.push(player.press(keys)) }
+  for keys in [" ", right, left, each("r", "x")] { screens.push(player.press(keys)) }
   expect screens.all(screen => screen.contains("Level: {level.title}"))
   expect player.state.stage is not :replay(_, _)
 }
@@ -288,10 +288,8 @@ test "a child who has only aimed is found on its own square" {
   expect player.state.stage is :replay(ended, _)
     and ended.round.known.latest().sight.at(at(5, 1)) is :hidden
 
-  for _ in 0..player.looks() {
-    expect aim_on(player.screen()) == ([at(5, 0)], [])
-    _ = player.press(left)
-  }
+  expect aim_on(player.screen()) == ([at(5, 0)], [])
+  for screen in player.replay_screens() { expect aim_on(screen) == ([at(5, 0)], []) }
 }
 
 test "the seeker aims and confirms, and the child steps after a pause" {
@@ -764,6 +762,7 @@ test "the replay draws the route, and steps back and forth along it" {
   expect ending.squares_with("Kid") == [at(4, 1)] and ending.squares_with("dog") == [at(9, 5)]
   expect ending.squares_with("←") == [at(5, 2), at(6, 2)] and ending.squares_with("↑") == [at(4, 2)]
 
+  expect Screen.new(player.press(" {right.repeat(39)}")).squares_with("Kid") == [at(4, 1)]
   start = Screen.new(player.press(left.repeat(39)))
   expect start.squares_with("Kid") == [at(6, 2)] and start.squares_with("←").is_empty()
   expect Screen.new(player.press(right.repeat(2))).squares_with("Kid") == [at(5, 2)]
@@ -895,7 +894,7 @@ test "whatever a hider types early, the round goes as if they had aimed on their
 
     // The last picture is the same, and so is each one in the replay.
     expect hasty.screen() == patient.screen()
-    for _ in 0..hasty.looks() { expect hasty.press(left) == patient.press(left) }
+    expect hasty.replay_screens() == patient.replay_screens()
   }
 
   expect refusals > 0 and finds_while_aiming > 0
@@ -1292,10 +1291,11 @@ test "a tip that's paid for stays aimed through a whistle, and is still free" {
   expect player.press("{escape}t").contains(is_a_tip) and player.screen().contains("Tips left: 2")
 }
 
-// Returns each screen of the replay, from its start to its end.
+// Starts the replay of a round that has just ended, and returns each screen from there to its end.
 fn Player.replay_screens(edit self) -> List<Text> {
-  var screens: List<Text> = [@press(left.repeat(2 * round.turns))]
+  var screens: List<Text> = [@press(" {left}")]
   while @press(right) != screens[screens.size - 1] { screens.push(@screen()) }
+  expect screens.size == @looks()
   screens
 }
 
