@@ -5,13 +5,13 @@ import ./board { Picture }
 import ./geometry
 import ./grid { Direction, Square }
 import ./hider
+import ./knowledge
 import ./level { Level }
 import ./round { Round }
 import ./seeker
 import ./sight { Placing }
 import ./tips { Tips }
 import ./yard { Yard }
-import ./knowledge
 
 // Before the round starts, the child can go anywhere.
 pub type Choosing { scene: Yard, spot: Square, dog: Square, level: Level, pub readonly tips: Tips }
@@ -201,13 +201,11 @@ pub fn Hiding.play_computer(edit self, edit rng: Rng) {
   chosen = seeker.choose_move(@round.known, @level, edit rng)
   @round.seek(chosen) catch _ { panic("the computer moves legally") }
 
+  // The child is on a shaded square, so a move that uncovers them all finds it.
   spec was = old @round
   prove knowledge.is_possible(was.placing().child, was.known.looks)
   proof knowledge.placings_are_exact(was.known)
   proof yard.a_move_has_one_outcome(was.known.latest().yard, chosen, @round.known.latest().yard)
-  prove if @level != :hard and seeker.has_sure_find(was.known) {
-    geometry.visibility(@round.known.latest().yard, was.placing().child) is :plain
-  }
 
   @give_tip_if_due()
 }

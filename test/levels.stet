@@ -5,6 +5,8 @@
 // For README.md's figures, give it 20:
 //
 //     stet build test/levels.stet -o tmp/levels && tmp/levels 20
+//
+// Two of those 20 fall short on Medium, which is the open question in NOTES.md.
 import cli
 import cores
 import random { Rng }
