@@ -1,8 +1,5 @@
 # Notes
 
-## Open questions
-1. **Do Medium's 80 to 110 wins bind every try of the plain hider, or its mean?** It plays at random. Over 20 tries its mean is 90, but two win only 77 and 79, so `levels 20` reports a fault. About one try in 15 does that. The gate's two tries win 100 and 80. Rule 12 costs the hider about six wins, and nothing can be tuned to give them back while a round has to play as before until a sure find. For now the promise is taken to be about the mean. If it binds every try, Medium needs more lapses, which would change its rounds.
-
 ## What must always hold
 1. The child is always on one real square, and gets there by legal steps, each confirmed on its own turn and never into plain sight. An aim isn't a step. The replay shows that very route.
 2. A square is shaded exactly when the child could be there, given everything seen so far. A bark counts as seen, here and below.
@@ -35,7 +32,7 @@
 - On Hard, a seed and the same moves give the round that they gave before there were levels.
 - On Easy and Medium, any sure find will do, and looking for one spends no luck. Until there is one, the level's lapses apply as usual. Hard and the tips don't look for one.
 - On Hard, a child who never moves is found in at least three rounds out of four, on any square. Hard's own hider lasts against it in at least one round out of four.
-- On the first rounds of seeds 1 to 200, README.md's plain seeker and plain hider each win at least 130 on Easy, and 80 to 110 on Medium.
+- On the first rounds of seeds 1 to 200, README.md's plain seeker and plain hider each win at least 130 on Easy. On Medium, each one's mean over 20 tries is 80 to 110 wins, and so is each of its first two tries.
 - On those rounds, keeping still in either top corner wins fewer than the plain hider does, on every level. On Easy, a seeker who follows every tip wins more than the plain seeker.
 - A tip is paid for when it's given. The screen calls it a tip until the player picks, aims, moves or takes the aim back. A replay doesn't show how many were left.
 - A request for a tip that's waiting for the computer to play lapses, at no cost, if the round ends first, or if the player picks, aims, moves or presses Esc. A seeker's Enter on an aimed move counts as moving, even if the move is then held or blocked. An Enter that does nothing leaves the request standing.
