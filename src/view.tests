@@ -1,5 +1,9 @@
 import colors
 import ./grid { Square }
+import ./keystrokes {
+  any_input, arrow_for, down, escape, keys_to_aim, keys_to_make, left, right, shift_tab, strokes_of,
+  up,
+}
 import ./knowledge
 import ./round { Round }
 import ./screens { Reasoner, Screen }
@@ -8,10 +12,6 @@ import ./sight { Placing }
 import ./sketches { at, sketched }
 import ./themes { Cell, Theme, contrast, corner_of, place_of }
 import ./yard { Move }
-
-const left = "\x1b[D"
-const right = "\x1b[C"
-const escape = "\x1b[27u"
 
 // The program on a screen with no terminal.
 type Player { state: App, session: ui.Session, support: colors.ColorSupport = :ansi256 }
@@ -272,7 +272,7 @@ fn aiming_early(seed: u64, turns: Int, arrow: Str) -> Player {
 }
 
 test "an early aim is judged against the sightlines after their move" {
-  var player = aiming_early(3, turns: 6, arrow: arrow_keys(:down))
+  var player = aiming_early(3, turns: 6, arrow: down)
   expect player.state.stage is :hiding(game)
     and game.round.known.latest().sight.at(at(5, 1)) is :hidden
 
@@ -282,7 +282,7 @@ test "an early aim is judged against the sightlines after their move" {
 }
 
 test "a child who has only aimed is found on its own square" {
-  var player = aiming_early(5, turns: 3, arrow: arrow_keys(:down))
+  var player = aiming_early(5, turns: 3, arrow: down)
   expect aim_on(player.screen()) == ([at(5, 1)], [at(5, 0)])
   expect player.wait(computer_pause).contains("found you in 4 moves")
   expect player.state.stage is :replay(ended, _)
@@ -333,7 +333,7 @@ test "a move isn't called held if it wasn't hurried, is blocked, is aimed anew o
   expect prompt_on(patient.press(right)).starts_with(" Mum would go right")
   expect patient.press("\r").contains("18 moves")
 
-  blocked = Player.seeking(7, :medium).press("{left}\r{arrow_keys(:down)}\r")
+  blocked = Player.seeking(7, :medium).press("{left}\r{down}\r")
   expect prompt_on(blocked) == " Mum can't go down: the fence is in the way."
 
   aimed_anew = Player.seeking(7, :medium).press("{left}\r{right}\r{escape}{right}")
@@ -363,11 +363,11 @@ test "whatever a seeker types, Enter makes a legal move or else the prompt says 
     var before = player.screen(), held: Text? = none
     for _ in 0..8 {
       options = player.seekers_game().round.known.latest().yard.options()
-      move = options[rng.below(options.size)].0
-      direction = if rng.below(5) == 0 { Direction.down } else { move.direction }
-      label = "{board.label(move.mover)}"
+      var move = copy options[rng.below(options.size)].0
+      if rng.below(5) == 0 { move.direction = :down }
       if rng.below(5) == 0 { before = player.wait(computer_pause) }
-      for key in [label[..], arrow_keys(direction), "\r"][..] + rng.sample(keyboard, rng.below(3)) {
+      strays = rng.sample(keyboard, rng.below(3)).map(key => copy key)
+      for key in strokes_of(move) + strays {
         moves = player.seekers_game().round.moves_made()
         screen = player.press(key)
         if held is not none { pressed_while_held.add(key) }
@@ -407,7 +407,7 @@ test "Esc takes an aim back, on either side" {
 }
 
 test "washing is picked by its letter in either case, or by Tab" {
-  expect Player.seeking(1).press(each("b", "B", "\t\t\t", "c\x1b[Z")).contains("‹B›")
+  expect Player.seeking(1).press(each("b", "B", "\t\t\t", "c{shift_tab}")).contains("‹B›")
 }
 
 test "s turns the shading off and on" {
@@ -470,19 +470,7 @@ test "the arrows do nothing while the round is over, and the replay starts on ti
 
 test "whatever else is pressed as a round ends, its replay starts as it would with no key" {
   (side, is_found) = (each(Side.seeker, Side.hider), each(true, false))
-  keyboard = [
-    left,
-    right,
-    arrow_keys(:up),
-    arrow_keys(:down),
-    escape,
-    "\r",
-    "\t",
-    "1",
-    "a",
-    "t",
-    "w",
-  ]
+  keyboard = [left, right, up, down, escape, "\r", "\t", "1", "a", "t", "w"]
   for seed in 0..10 {
     var typing = at_the_end(side, is_found), silent = copy typing, rng = random.new(seed)
     expect typing.screen() == silent.screen()
@@ -602,7 +590,7 @@ test "the seeker's whole screen is the same wherever the unseen child and dog ar
     var player = Player.new(1)
     player.state.stage = :seeking(Seeking.of(Round.new(scene, Placing { child, dog }), :hard))
     var frames = List<List<List<Run>>>()
-    for keys in ["", "a{right}", "s", "s", "2\x1b[A", left, "\r"] {
+    for keys in ["", "a{right}", "s", "s", "2{up}", left, "\r"] {
       player.session.send_keys(keys)
       frames.push(player.frame().runs())
     }
@@ -637,7 +625,7 @@ fn looks_along(child: [Square], dog: [Square]) -> List<Round> {
 fn frames_at(game: Round) -> List<List<List<Run>>> {
   var player = Player.new(1), frames = List<List<List<Run>>>()
   player.state.stage = :seeking(Seeking.of(game, :hard))
-  for keys in ["", left, "\x1b[B", "a", right, "h{left}", "h{right}", "s", "?", "?"] {
+  for keys in ["", left, down, "a", right, "h{left}", "h{right}", "s", "?", "?"] {
     player.session.send_keys(keys)
     frames.push(player.frame().runs())
   }
@@ -670,13 +658,6 @@ test "the seeker's whole screen is the same whether the unseen child steps or ke
   for look, game in steps { expect frames_at(game) == frames_at(keeps_still[look]) }
 }
 
-table arrow_keys(direction: Direction) -> Str {
-  :up    => "\x1b[A"
-  :down  => "\x1b[B"
-  :left  => left
-  :right => right
-}
-
 test "through whole rounds, the shading is just what a seeker could work out from the screen" {
   set_time_limit(120s)
   var feet_seen = Set<Int>(), dogs_seen = 0
@@ -700,7 +681,7 @@ test "through whole rounds, the shading is just what a seeker could work out fro
         reasoner.allow_a_step()
       } else {
         move = seeker.choose_move(game.round.known, :hard, edit rng)
-        _ = player.press("{board.label(move.mover)}{arrow_keys(move.direction)}\r")
+        _ = player.press(keys_to_make(move))
       }
     }
 
@@ -723,7 +704,7 @@ test "the hider's board shows where things really are, what's at risk and what t
     marks_seen += screen.squares_with("!").size
 
     // A refused step stays aimed, so the child takes it back and keeps still.
-    answer = player.press("{arrow_keys(Direction.all[turn % 4])}\r")
+    answer = player.press("{arrow_for(Direction.all[turn % 4])}\r")
     if answer.contains("You can't: it's in plain sight.") { _ = player.press("{escape}\r") }
   }
 
@@ -768,34 +749,13 @@ test "the replay draws the route, and steps back and forth along it" {
   expect Screen.new(player.press(right.repeat(2))).squares_with("Kid") == [at(5, 2)]
 }
 
-// An arrow mostly comes with its Enter, so that rounds get played to their end.
-table Input   | keys: Str {
-  move_up     | "\x1b[A\r"
-  move_down   | "\x1b[B\r"
-  move_left   | "\x1b[D\r"
-  move_right  | "\x1b[C\r"
-  keep_still  | " "
-  aim         | "\x1b[D"
-  mum         | "1"
-  dad         | "2"
-  next        | "\t"
-  last_piece  | "o"
-  escape      | "\x1b[27u"
-  shading     | "s"
-  rules_twice | "??"
-  rematch     | "r"
-  swap        | "x"
-  tip         | "t"
-  whistle     | "w"
-}
-
 test "whatever is typed, nothing panics or is cut off" {
   set_time_limit(120s)
   seed = each(0..4)
   var player = Player.new(u64(seed), each(Level.all)), rng = random.new(seed), replays = 0
   _ = player.press(if seed % 2 == 0 { "1" } else { "2" })
   for _ in 0..300 {
-    _ = player.press(Input.all[rng.below(Input.all.size)].keys)
+    _ = player.press(any_input(edit rng))
     screen = player.wait(if rng.below(2) == 0 { 1s } else { 100ms })
     expect screen.contains("q quit") and not screen.replace("thinking…", "").contains("…")
     if player.state.stage is :replay(_, _) { replays += 1 }
@@ -817,7 +777,7 @@ test "however fast a seeker plays, all that the searchers see is put on the scre
     var player = Player.seeking(u64(seed)), rng = random.new(seed), checked = 0
     for _ in 0..200 {
       before = figures_on(player.screen())
-      keys = Input.all[rng.below(Input.all.size)].keys
+      keys = any_input(edit rng)
       after = figures_on(if rng.below(8) == 0 { player.wait(1s) } else { player.press(keys) })
       :seeking(game) = player.state.stage else break
       for look in game.round.known.looks[checked..] {
@@ -850,7 +810,7 @@ test "a key or a wait that doesn't move the round on leaves the luck as it was" 
   _ = player.press(if seed % 2 == 0 { "1" } else { "2" })
   for _ in 0..300 {
     (looks, luck) = (player.looks(), player.state.rng.stand_in())
-    keys = Input.all[rng.below(Input.all.size)].keys
+    keys = any_input(edit rng)
     _ = if rng.below(4) == 0 { player.wait(500ms) } else { player.press(keys) }
     if player.looks() == looks { expect player.state.rng.stand_in() == luck }
   }
@@ -865,7 +825,7 @@ fn aim_on(text: Str) -> (List<Square>, List<Square>) {
 test "whatever a hider types early, the round goes as if they had aimed on their own turn" {
   set_time_limit(120s)
   confirming = ["\r", " "]
-  keyboard = [left, right, arrow_keys(:up), arrow_keys(:down), escape, "\r", " "]
+  keyboard = [left, right, up, down, escape, "\r", " "]
   var refusals = 0, finds_while_aiming = 0
   for seed in 0..20 {
     var hasty = Player.new(u64(seed)), patient = Player.new(u64(seed)), rng = random.new(seed)
@@ -960,7 +920,7 @@ test "nothing is faint on any screen, whether the terminal is light or dark" {
   for _ in 0..300 {
     faint.add_all(player.faint_glyphs(theme))
     if player.state.stage is :replay(_, _) { replays += 1 }
-    _ = (player.press(Input.all[rng.below(Input.all.size)].keys), player.wait(1s))
+    _ = (player.press(any_input(edit rng)), player.wait(1s))
   }
 
   expect faint.keys() == [] and replays > 0
@@ -983,7 +943,7 @@ test "on every screen, the three grounds differ, and each square has the legend'
       }
     }
 
-    _ = (player.press(Input.all[rng.below(Input.all.size)].keys), player.wait(1s))
+    _ = (player.press(any_input(edit rng)), player.wait(1s))
   }
 
   expect marks_seen.size == 3
@@ -1010,7 +970,7 @@ test "whatever is previewed, all shading stands out from its ground, in the lege
   for seed in 0..4 {
     var player = Player.seeking(u64(seed))
     for (move, _) in player.seekers_game().picture().yard.options() {
-      _ = player.press("{board.label(move.mover)}{arrow_keys(move.direction)}")
+      _ = player.press(keys_to_aim(move))
       (cells, (x, y)) = (themes.cells_of(player.frame()), place_of(player.frame(), "░░░ the kid"))
       legends_hue = cells[y][x].hue(theme) else panic("the legend's mark has a color")
       for cell in cells.flat_map(row => row.filter(each => each.glyph == '░')) {
@@ -1083,7 +1043,7 @@ test "a seeker's request lapses at no cost if they pick, aim, move or press Esc 
   // On seed 156 the step brings out feet, so the move is held for a second Enter.
   seed = each(u64(7), u64(156))
   (before, after) =
-    each(("", "2"), ("", "\t"), ("", right), ("", escape), (right, "\r"), (arrow_keys(:down), "\r"))
+    each(("", "2"), ("", "\t"), ("", right), ("", escape), (right, "\r"), (down, "\r"))
   var asking = Player.seeking(seed), silent = Player.seeking(seed)
   expect asking.press("{left}\r{before}t{after}") == silent.press("{left}\r{before}{after}")
   expect asking.wait(1s) == silent.wait(1s) and asking.screen().contains("Tips left: 1")
@@ -1120,7 +1080,7 @@ test "a tip goes to a spot without hiding there, and choosing is a turn of its o
   expect tip.contains(is_a_tip) and tip.contains("Tips left: 2")
   expect tip.contains("Hide here? You're out of sight, and no one move can find you.")
   expect aim_on(tip) != aim_on(offered)
-  expect not player.press(arrow_keys(:down)).contains(is_a_tip) and player.press("t") == tip
+  expect not player.press(down).contains(is_a_tip) and player.press("t") == tip
 
   hidden = player.press("\r")
   expect aim_on(hidden) == aim_on(tip) and not hidden.contains(is_a_tip)
@@ -1182,7 +1142,7 @@ test "the same moves give the same round, whenever tips are asked for" {
   var rng = random.new(seed)
   _ = (asking.press(side), silent.press(side))
   if side == "2" {
-    corner = "{left.repeat(9)}{arrow_keys(:up).repeat(5)}\r"
+    corner = "{left.repeat(9)}{up.repeat(5)}\r"
     _ = (asking.press("t{corner}"), silent.press(corner))
   }
 
@@ -1192,7 +1152,7 @@ test "the same moves give the same round, whenever tips are asked for" {
       _ = (asking.wait(computer_pause), silent.wait(computer_pause))
     } else {
       // These put the pick and the aim back to what they'd be with no tip.
-      keys = "{escape}1{arrow_keys(Direction.all[rng.below(4)])}\r"
+      keys = "{escape}1{arrow_for(Direction.all[rng.below(4)])}\r"
       _ = (asking.press(keys), silent.press(keys))
     }
   }
@@ -1219,7 +1179,7 @@ test "a whistle marks the dog's square, costs nothing and is had only once" {
   expect woofs_on(player.press("s")) == [at(5, 3)] and woofs_on(player.wait(10s)) == [at(5, 3)]
 
   // Neither a blocked move nor a preview is a move that's made.
-  for keys in ["{arrow_keys(:down)}\r", "m{left}", escape, "??"] {
+  for keys in ["{down}\r", "m{left}", escape, "??"] {
     expect woofs_on(player.press(keys)) == [at(5, 3)]
   }
 }
@@ -1334,7 +1294,7 @@ test "the replay doesn't tell of a whistle that wasn't needed" {
 // Has the player make Hard's move.
 fn Player.play_well(edit self, edit rng: Rng) {
   move = seeker.choose_move(@seekers_game().round.known, :hard, edit rng)
-  _ = @press("{board.label(move.mover)}{arrow_keys(move.direction)}\r")
+  _ = @press(keys_to_make(move))
 }
 
 test "after a whistle, the shading is just what could be worked out, in the round and its replay" {
@@ -1408,7 +1368,7 @@ test "with the same moves, the child and the dog take the same steps, whenever w
     while silent.state.stage is :seeking(game) {
       options = game.round.known.latest().yard.options()
       move = options[rng.below(options.size)].0
-      for keys in ["", "{board.label(move.mover)}{arrow_keys(move.direction)}\r"] {
+      for keys in ["", keys_to_make(move)] {
         _ = (whistling.press(keys), silent.press(keys))
         if rng.below(6) == 0 and whistling.press("w").contains(barks) { barks_heard += 1 }
       }
