@@ -27,7 +27,7 @@ table keys_to_choose(level: Level) -> Str {
 }
 
 // Returns a player who has chosen this level, and is still on the title screen.
-fn Player.new(seed: u64, level: Level = :hard) -> Player {
+fn Player.new(seed: u64, level: Level) -> Player {
   var player = Player.launched(seed)
   _ = player.press(keys_to_choose(level))
   player
@@ -55,14 +55,17 @@ fn Player.wait(edit self, time: Duration) -> Text {
   @screen()
 }
 
-fn Player.seeking(seed: u64, level: Level = :hard) -> Player {
+fn Player.seeking(seed: u64, level: Level) -> Player {
   var player = Player.new(seed, level)
   _ = player.press("1")
   player
 }
 
+// Makes the player the seeker in this round, on the level that they've chosen.
+fn Player.plant(edit self, game: Round) { @state.stage = :seeking(Seeking.of(game, @state.level)) }
+
 test "the title screen has all of the rules, and offers both sides" {
-  screen = Player.new(1).screen()
+  screen = Player.new(1, :hard).screen()
   expect screen.contains("Feet Beneath the Sheets") and screen.contains("until supper.")
   expect screen.contains("1 play the seeker  2 play the hider")
 }
@@ -83,7 +86,7 @@ test "each level deals the same yard, and nothing in a round changes the level" 
   start = Screen.new(player.screen())
   expect start.squares_with("Mum") == [at(2, 5)] and start.squares_with("Dad") == [at(7, 5)]
   expect player.state.stage is :seeking(game)
-    and Player.seeking(7).state.stage is :seeking(on_hard)
+    and Player.seeking(7, :hard).state.stage is :seeking(on_hard)
     and game.picture() == on_hard.picture()
 
   before = player.screen()
@@ -182,7 +185,7 @@ test "0 leaves a replay for the title screen, where the round has counted once, 
 }
 
 test "0 does nothing to a hider" {
-  var player = Player.new(7)
+  var player = Player.new(7, :hard)
   for keys in ["2", "\r"] { expect player.press(keys) == player.press("0") }
 }
 
@@ -224,7 +227,7 @@ test "the tally has each level's wins and rounds on each side, however the round
 }
 
 test "the hider picks a spot, and steps after the computer has moved" {
-  var player = Player.new(1)
+  var player = Player.new(1, :hard)
   expect player.press("2{left}").contains("Hide here?")
   expect player.press("\r").contains("thinking")
   answered = player.wait(1s)
@@ -237,7 +240,7 @@ test "the hider picks a spot, and steps after the computer has moved" {
 // Returns a hider on seed 7, who has typed these keys while Mum and Dad thought of their first
 // move.
 fn after_typing_early(keys: Str) -> Player {
-  var player = Player.new(7)
+  var player = Player.new(7, :hard)
   expect player.press("2\r").contains("thinking") and player.press(keys).contains("thinking")
   expect player.wait(computer_pause).contains("19 moves")
   player
@@ -264,7 +267,7 @@ test "an early aim can be taken back" {
 // Returns a hider who has kept still on the spot that's offered for this many turns, and has then
 // aimed while Mum and Dad are thinking.
 fn aiming_early(seed: u64, turns: Int, arrow: Str) -> Player {
-  var player = Player.new(seed)
+  var player = Player.new(seed, :hard)
   _ = player.press("2\r")
   for _ in 0..turns { _ = (player.wait(computer_pause), player.press("\r")) }
   expect player.press(arrow).contains("thinking")
@@ -293,7 +296,7 @@ test "a child who has only aimed is found on its own square" {
 }
 
 test "the seeker aims and confirms, and the child steps after a pause" {
-  var player = Player.seeking(1)
+  var player = Player.seeking(1, :hard)
   expect player.screen().contains("20 moves until supper")
   expect player.press("2{right}").contains("Dad would go right")
   moved = player.press("\r")
@@ -302,7 +305,7 @@ test "the seeker aims and confirms, and the child steps after a pause" {
 }
 
 test "a seeker is shown the feet that a step brings out, whether or not they wait for it" {
-  var player = Player.seeking(156)
+  var player = Player.seeking(156, :hard)
   expect player.press("{left}\r").contains("Nobody to be seen")
 
   // Going back would take Mum's eyes off that square.
@@ -357,9 +360,8 @@ test "whatever a seeker types, Enter makes a legal move or else the prompt says 
   var holds = Set<Text>(), pressed_while_held = Set<Text>()
   for seed in 0..24 {
     // The dog starts between the searchers, so that many a step changes what's seen.
-    var player = Player.new(u64(seed)), rng = random.new(seed)
-    started = Round.new(yard.deal(edit rng), Placing { child: at(0, 0), dog: at(4, 5) })
-    player.state.stage = :seeking(Seeking.of(started, Level.all[seed % 3]))
+    var player = Player.new(u64(seed), Level.all[seed % 3]), rng = random.new(seed)
+    player.plant(Round.new(yard.deal(edit rng), Placing { child: at(0, 0), dog: at(4, 5) }))
     var before = player.screen(), held: Text? = none
     for _ in 0..8 {
       options = player.seekers_game().round.known.latest().yard.options()
@@ -396,7 +398,7 @@ test "whatever a seeker types, Enter makes a legal move or else the prompt says 
 }
 
 test "Esc takes an aim back, on either side" {
-  var seeking = Player.seeking(1), hiding = Player.new(1)
+  var seeking = Player.seeking(1, :hard), hiding = Player.new(1, :hard)
   expect seeking.press(left).contains("Mum would go left")
   expect seeking.press("{escape}\r").contains("Mum is picked")
   expect seeking.screen().contains("20 moves")
@@ -407,18 +409,18 @@ test "Esc takes an aim back, on either side" {
 }
 
 test "washing is picked by its letter in either case, or by Tab" {
-  expect Player.seeking(1).press(each("b", "B", "\t\t\t", "c{shift_tab}")).contains("‹B›")
+  expect Player.seeking(1, :hard).press(each("b", "B", "\t\t\t", "c{shift_tab}")).contains("‹B›")
 }
 
 test "s turns the shading off and on" {
-  var player = Player.seeking(1)
+  var player = Player.seeking(1, :hard)
   expect player.screen().contains("░")
   expect not player.press("s").contains("░")
   expect player.press("s").contains("░")
 }
 
 test "a window that's too small says so, and takes no moves" {
-  var player = Player.seeking(1)
+  var player = Player.seeking(1, :hard)
   player.session.resize(each((79, 24), (80, 23)))
   expect player.press("{left}\r").contains("needs a window of 80 by 24")
   player.session.resize((100, 30))
@@ -428,7 +430,7 @@ test "a window that's too small says so, and takes no moves" {
 // Returns a player who has walked Mum to and fro until supper. Each second Enter makes a move that
 // was held for a look, and otherwise does nothing.
 fn after_an_idle_search() -> Player {
-  var player = Player.seeking(1)
+  var player = Player.seeking(1, :hard)
   _ = player.press("{left}\r\r{right}\r\r".repeat(10))
   player
 }
@@ -503,7 +505,7 @@ test "after a round, r plays the same side again and x swaps" {
 }
 
 test "a hider who never moves is found" {
-  var player = Player.new(1)
+  var player = Player.new(1, :hard)
   var screen = player.press("2\r")
   for _ in 0..20 {
     screen = player.wait(1s)
@@ -519,7 +521,7 @@ test "a hider who keeps still in a top corner loses on at least 75 of the seeds 
   to_corner = each(left, right).repeat(5)
   var losses = 0
   for seed in 1..=100 {
-    var player = Player.new(u64(seed))
+    var player = Player.new(u64(seed), :hard)
     _ = player.press("2{to_corner}\r")
     while not player.wait(computer_pause).contains("The round is over") { _ = player.press("\r") }
     if player.screen().contains("You lose") { losses += 1 }
@@ -530,7 +532,7 @@ test "a hider who keeps still in a top corner loses on at least 75 of the seeds 
 
 test "an Enter that's ignored doesn't change how a seed plays out" {
   screens = ["2\r", "2\r\r"].map(start => {
-    var player = Player.new(7)
+    var player = Player.new(7, :hard)
     _ = player.press(start)
     for _ in 0..3 {
       _ = player.wait(1s)
@@ -544,21 +546,21 @@ test "an Enter that's ignored doesn't change how a seed plays out" {
 }
 
 test "a seed's second yard is the same whichever side played the first" {
-  var seeking = after_an_idle_search(), hiding = Player.new(1)
+  var seeking = after_an_idle_search(), hiding = Player.new(1, :hard)
   _ = hiding.press("2")
   while not hiding.wait(1s).contains("rematch") { _ = hiding.press("\r") }
   expect seeking.press("r") == hiding.press("x")
 }
 
 test "? shows the rules, and the round waits for them" {
-  var player = Player.new(1)
+  var player = Player.new(1, :hard)
   expect player.press("2\r?").contains("The dog wanders too.")
   _ = player.wait(10s)
   expect player.press(each("\r", "?")).contains("20 moves until supper")
 }
 
 test "the rules explain levels and tips, and t does nothing there" {
-  var player = Player.seeking(1)
+  var player = Player.seeking(1, :hard)
   page = player.press("?")
   expect page.contains("The level sets how well") and page.contains("Nothing happens until Enter.")
   expect page.contains("Enter back to the yard  q quit") and not page.contains("…")
@@ -566,7 +568,7 @@ test "the rules explain levels and tips, and t does nothing there" {
 }
 
 test "the rules explain the whistle" {
-  page = Player.seeking(1).press("?")
+  page = Player.seeking(1, :hard).press("?")
   expect page.contains("press w to whistle") and page.contains("until the seeker's next move.")
 }
 
@@ -587,8 +589,8 @@ test "the seeker's whole screen is the same wherever the unseen child and dog ar
 
   // The top row is further from the searchers than they can see, even after one move.
   histories = [(at(0, 0), at(9, 0)), (at(7, 0), at(2, 0))].map(((child, dog)) => {
-    var player = Player.new(1)
-    player.state.stage = :seeking(Seeking.of(Round.new(scene, Placing { child, dog }), :hard))
+    var player = Player.new(1, :hard)
+    player.plant(Round.new(scene, Placing { child, dog }))
     var frames = List<List<List<Run>>>()
     for keys in ["", "a{right}", "s", "s", "2{up}", left, "\r"] {
       player.session.send_keys(keys)
@@ -623,8 +625,8 @@ fn looks_along(child: [Square], dog: [Square]) -> List<Round> {
 
 // Returns the frames that a seeker sees as they pick, aim and wait for the step.
 fn frames_at(game: Round) -> List<List<List<Run>>> {
-  var player = Player.new(1), frames = List<List<List<Run>>>()
-  player.state.stage = :seeking(Seeking.of(game, :hard))
+  var player = Player.new(1, :hard), frames = List<List<List<Run>>>()
+  player.plant(game)
   for keys in ["", left, down, "a", right, "h{left}", "h{right}", "s", "?", "?"] {
     player.session.send_keys(keys)
     frames.push(player.frame().runs())
@@ -661,10 +663,10 @@ test "the seeker's whole screen is the same whether the unseen child steps or ke
 test "through whole rounds, the shading is just what a seeker could work out from the screen" {
   set_time_limit(120s)
   var feet_seen = Set<Int>(), dogs_seen = 0
-  var players = List.filled_by(9, seed => Player.seeking(u64(seed)))
+  var players = List.filled_by(9, seed => Player.seeking(u64(seed), :hard))
 
   // Two lots of feet are rare, so one round starts with them.
-  players[8].state.stage = :seeking(Seeking.of(looks_along([at(4, 1)], [at(8, 1)])[0], :hard))
+  players[8].plant(looks_along([at(4, 1)], [at(8, 1)])[0])
   for seed, edit player in players {
     var rng = random.new(seed), reasoner = Reasoner.new()
     for _ in 0..2 * round.turns {
@@ -680,8 +682,7 @@ test "through whole rounds, the shading is just what a seeker could work out fro
         _ = player.wait(computer_pause)
         reasoner.allow_a_step()
       } else {
-        move = seeker.choose_move(game.round.known, :hard, edit rng)
-        _ = player.press(keys_to_make(move))
+        player.play_well(edit rng)
       }
     }
 
@@ -692,7 +693,7 @@ test "through whole rounds, the shading is just what a seeker could work out fro
 }
 
 test "the hider's board shows where things really are, what's at risk and what the seeker knows" {
-  var player = Player.new(u64(each(0..3))), marks_seen = 0
+  var player = Player.new(u64(each(0..3)), :hard), marks_seen = 0
   _ = player.press("2\r")
   for turn in 0..round.turns {
     screen = Screen.new(player.wait(1s))
@@ -721,7 +722,7 @@ fn at_the_end(side: Side, is_found: Bool) -> Player {
   }
 
   game.seek(Move { mover: if is_found { :searcher(:dad) } else { :piece(2) }, direction: :right })
-  var player = Player.new(1)
+  var player = Player.new(1, :hard)
   player.state.stage = :replay(Replay.new(game), side)
   player
 }
@@ -774,7 +775,7 @@ test "however fast a seeker plays, all that the searchers see is put on the scre
   set_time_limit(120s)
   var sightings = 0
   for seed in 0..20 {
-    var player = Player.seeking(u64(seed)), rng = random.new(seed), checked = 0
+    var player = Player.seeking(u64(seed), :hard), rng = random.new(seed), checked = 0
     for _ in 0..200 {
       before = figures_on(player.screen())
       keys = any_input(edit rng)
@@ -828,7 +829,9 @@ test "whatever a hider types early, the round goes as if they had aimed on their
   keyboard = [left, right, up, down, escape, "\r", " "]
   var refusals = 0, finds_while_aiming = 0
   for seed in 0..20 {
-    var hasty = Player.new(u64(seed)), patient = Player.new(u64(seed)), rng = random.new(seed)
+    var hasty = Player.new(u64(seed), :hard)
+    var patient = Player.new(u64(seed), :hard)
+    var rng = random.new(seed)
     _ = (hasty.press("2\r"), patient.press("2\r"))
     loop {
       // These are spread through the pause, which they neither cut short nor draw out.
@@ -875,7 +878,7 @@ fn contrast_around(cells: [List<Cell>], corner: (Int, Int), size: (Int, Int), th
 }
 
 test "the title stands out from its sheet, and that from its surroundings, light or dark" {
-  (theme, frame) = (each(Theme.all), Player.new(1).frame())
+  (theme, frame) = (each(Theme.all), Player.new(1, :hard).frame())
   (cells, title) = (themes.cells_of(frame), "Feet Beneath the Sheets")
   (x, y) = place_of(frame, title)
   for cell in cells[y][x..x + title.size] {
@@ -887,7 +890,7 @@ test "the title stands out from its sheet, and that from its surroundings, light
 }
 
 test "the legend's sheet stands out from its surroundings, light or dark" {
-  (theme, frame) = (each(Theme.all), Player.seeking(1).frame())
+  (theme, frame) = (each(Theme.all), Player.seeking(1, :hard).frame())
   swatch = place_of(frame, "███ sheet: hides all")
   expect contrast_around(themes.cells_of(frame), swatch, (3, 1), theme) >= 7.0
 }
@@ -913,7 +916,7 @@ fn Player.faint_glyphs(edit self, theme: Theme) -> Set<Char> {
 test "nothing is faint on any screen, whether the terminal is light or dark" {
   set_time_limit(120s)
   (theme, seed) = (each(Theme.all), each(0..2))
-  var player = Player.new(u64(seed)), rng = random.new(seed), replays = 0
+  var player = Player.new(u64(seed), :hard), rng = random.new(seed), replays = 0
   player.support = each(:ansi256, :ansi16)
   var faint = player.faint_glyphs(theme)
   _ = player.press(if seed == 0 { "1" } else { "2" })
@@ -929,7 +932,7 @@ test "nothing is faint on any screen, whether the terminal is light or dark" {
 test "on every screen, the three grounds differ, and each square has the legend's for its mark" {
   set_time_limit(120s)
   seed = each(0..2)
-  var player = Player.new(u64(seed)), rng = random.new(seed), marks_seen = Set<Str>()
+  var player = Player.new(u64(seed), :hard), rng = random.new(seed), marks_seen = Set<Str>()
   player.support = each(:ansi256, :ansi16)
   _ = player.press(if seed == 0 { "1" } else { "2" })
   for _ in 0..100 {
@@ -968,7 +971,7 @@ test "whatever is previewed, all shading stands out from its ground, in the lege
   theme = each(Theme.all)
   var grounds = Set<Text>()
   for seed in 0..4 {
-    var player = Player.seeking(u64(seed))
+    var player = Player.seeking(u64(seed), :hard)
     for (move, _) in player.seekers_game().picture().yard.options() {
       _ = player.press(keys_to_aim(move))
       (cells, (x, y)) = (themes.cells_of(player.frame()), place_of(player.frame(), "░░░ the kid"))
@@ -1044,13 +1047,13 @@ test "a seeker's request lapses at no cost if they pick, aim, move or press Esc 
   seed = each(u64(7), u64(156))
   (before, after) =
     each(("", "2"), ("", "\t"), ("", right), ("", escape), (right, "\r"), (down, "\r"))
-  var asking = Player.seeking(seed), silent = Player.seeking(seed)
+  var asking = Player.seeking(seed, :hard), silent = Player.seeking(seed, :hard)
   expect asking.press("{left}\r{before}t{after}") == silent.press("{left}\r{before}{after}")
   expect asking.wait(1s) == silent.wait(1s) and asking.screen().contains("Tips left: 1")
 }
 
 test "with no tips left, a seeker who asks before the step is told so, and keeps their aim" {
-  var player = Player.seeking(7)
+  var player = Player.seeking(7, :hard)
   expect player.press("t\r2{left}t").contains("No tips left.")
   stepped = player.wait(computer_pause)
   expect stepped.contains("No tips left.") and stepped.contains("Dad would go left")
@@ -1062,8 +1065,8 @@ test "a seeker's tip is the same wherever the unseen child is, and whatever luck
   keeps_still = looks_along([at(9, 5); 4], dog)
   for look in 0..steps.size {
     frames = [(steps[look], u64(1)), (keeps_still[look], u64(2))].map(((game, seed)) => {
-      var player = Player.new(seed)
-      player.state.stage = :seeking(Seeking.of(game, :hard))
+      var player = Player.new(seed, :hard)
+      player.plant(game)
       _ = player.press("t")
       player.frame().runs()
     })
@@ -1389,8 +1392,8 @@ test "with the same moves, the child and the dog take the same steps, whenever w
 test "a bark gives away nothing of the unseen child, even on the dog's square" {
   dog = [at(4, 3), at(4, 4)]
   frames = [dog, [at(9, 5); 2]].map(child => {
-    var player = Player.new(1)
-    player.state.stage = :seeking(Seeking.of(looks_along(child, dog)[2], :hard))
+    var player = Player.new(1, :hard)
+    player.plant(looks_along(child, dog)[2])
     expect woofs_on(player.press("wt")) == [at(4, 4)]
     player.frame().runs()
   })
@@ -1406,9 +1409,9 @@ test "each answer to w fits beside the longest news, and isn't faint" {
     (at(0, 0), "w", "Ready or not, here we come! Only the dog to be seen.", right_there),
   )
 
-  var player = Player.new(1)
+  var player = Player.new(1, :hard)
   player.support = each(:ansi256, :ansi16)
-  player.state.stage = :seeking(Seeking.of(looks_along([at(4, 4)], [dog])[0], :hard))
+  player.plant(looks_along([at(4, 4)], [dog])[0])
   screen = player.press(keys)
   expect screen.contains(news) and screen.contains(answer) and not screen.contains("…")
   expect player.faint_glyphs(theme).keys() == []
