@@ -61,6 +61,31 @@ fn Player.seeking(seed: u64, level: Level) -> Player {
   player
 }
 
+// Returns a player who has hidden on the spot that's offered. Mum and Dad are thinking.
+fn Player.hiding(seed: u64, level: Level) -> Player {
+  var player = Player.new(seed, level)
+  expect player.press("2\r").contains("thinking")
+  player
+}
+
+// Has a hider wait for each move, and answer it with the next of these arrows, or keep still for
+// "". Returns the screen after each move.
+fn Player.take_steps(edit self, steps: [Str]) -> List<Text> {
+  var screens = List<Text>()
+  for step in steps {
+    screens.push(@wait(computer_pause))
+    _ = @press("{step}\r")
+  }
+
+  screens
+}
+
+// Has a hider type while Mum and Dad think of their first move. Returns the screen after that move.
+fn Player.type_early(edit self, keys: Str) -> Text {
+  expect @press(keys).contains("thinking") and @wait(computer_pause).contains("19 moves")
+  @screen()
+}
+
 // Makes the player the seeker in this round, on the level that they've chosen.
 fn Player.plant(edit self, game: Round) { @state.stage = :seeking(Seeking.of(game, @state.level)) }
 
@@ -116,21 +141,9 @@ test "on Hard, seed 7 finds a child on the spot that's offered in 13 moves" {
   expect player.screen().contains("Mum and Dad found you in 13 moves. You lose.")
 }
 
-// Returns a hider who has hidden on the spot that's offered, and taken these steps. Also returns
-// the screen after each of the computer's moves. It's about to make another.
-fn after_steps(seed: u64, level: Level, steps: [Str]) -> (Player, List<Text>) {
-  var player = Player.new(seed, level), screens = List<Text>()
-  _ = player.press("2\r")
-  for step in steps {
-    screens.push(player.wait(computer_pause))
-    _ = player.press("{step}\r")
-  }
-
-  (player, screens)
-}
-
 test "on Medium, Mum and Dad slide the towel that uncovers the only shaded square" {
-  var (player, screens) = after_steps(5, :medium, [right, "", "", right])
+  var player = Player.hiding(5, :medium)
+  screens = player.take_steps([right, "", "", right])
   for turn, move in ["Dad went up.", "Dad went left.", "Dad went up.", "Towel C slid right."] {
     expect screens[turn].contains(move)
   }
@@ -142,7 +155,8 @@ test "on Medium, Mum and Dad slide the towel that uncovers the only shaded squar
 }
 
 test "on Easy, Mum and Dad slide the towel that uncovers the only shaded square" {
-  var player = after_steps(5, :easy, [right, "", "", "", "", left]).0
+  var player = Player.hiding(5, :easy)
+  _ = player.take_steps([right, "", "", "", "", left])
   expect Screen.new(player.screen()).squares_with("░") == [at(5, 0)]
   ending = player.wait(computer_pause)
   expect ending.contains("Towel C slid right.")
@@ -237,45 +251,29 @@ test "the hider picks a spot, and steps after the computer has moved" {
   expect player.wait(1s).contains("18 moves")
 }
 
-// Returns a hider on seed 7, who has typed these keys while Mum and Dad thought of their first
-// move.
-fn after_typing_early(keys: Str) -> Player {
-  var player = Player.new(7, :hard)
-  expect player.press("2\r").contains("thinking") and player.press(keys).contains("thinking")
-  expect player.wait(computer_pause).contains("19 moves")
-  player
-}
-
 test "an arrow that's pressed while Mum and Dad are thinking is kept for the step" {
-  var player = after_typing_early(right)
-  expect player.screen().contains(" Step right?")
+  var player = Player.hiding(7, :hard)
+  expect player.type_early(right).contains(" Step right?")
   expect Screen.new(player.press("\r")).squares_with("You") == [at(6, 0)]
   expect player.state.stage is :hiding(game) and game.round.placing().child == at(6, 0)
 }
 
 test "an early Enter or Space takes no step, and leaves the aim and the luck alone" {
-  var hasty = after_typing_early("{right}{each("\r", " ")}"), plain = after_typing_early(right)
+  var hasty = Player.hiding(7, :hard), plain = Player.hiding(7, :hard)
+  _ = (hasty.type_early("{right}{each("\r", " ")}"), plain.type_early(right))
   expect hasty.screen().contains(" Step right?")
   expect hasty.state.stage is :hiding(game) and game.round.route.all(each => each.child == at(5, 0))
   expect hasty.screen() == plain.screen() and hasty.press("\r") == plain.press("\r")
 }
 
 test "an early aim can be taken back" {
-  expect after_typing_early("{right}{each(escape, left)}").screen().contains(" Keep still?")
-}
-
-// Returns a hider who has kept still on the spot that's offered for this many turns, and has then
-// aimed while Mum and Dad are thinking.
-fn aiming_early(seed: u64, turns: Int, arrow: Str) -> Player {
-  var player = Player.new(seed, :hard)
-  _ = player.press("2\r")
-  for _ in 0..turns { _ = (player.wait(computer_pause), player.press("\r")) }
-  expect player.press(arrow).contains("thinking")
-  player
+  expect Player.hiding(7, :hard).type_early("{right}{each(escape, left)}").contains(" Keep still?")
 }
 
 test "an early aim is judged against the sightlines after their move" {
-  var player = aiming_early(3, turns: 6, arrow: down)
+  var player = Player.hiding(3, :hard)
+  _ = player.take_steps([""; 6])
+  expect player.press(down).contains("thinking")
   expect player.state.stage is :hiding(game)
     and game.round.known.latest().sight.at(at(5, 1)) is :hidden
 
@@ -285,7 +283,9 @@ test "an early aim is judged against the sightlines after their move" {
 }
 
 test "a child who has only aimed is found on its own square" {
-  var player = aiming_early(5, turns: 3, arrow: down)
+  var player = Player.hiding(5, :hard)
+  _ = player.take_steps([""; 3])
+  expect player.press(down).contains("thinking")
   expect aim_on(player.screen()) == ([at(5, 1)], [at(5, 0)])
   expect player.wait(computer_pause).contains("found you in 4 moves")
   expect player.state.stage is :replay(ended, _)
@@ -693,8 +693,7 @@ test "through whole rounds, the shading is just what a seeker could work out fro
 }
 
 test "the hider's board shows where things really are, what's at risk and what the seeker knows" {
-  var player = Player.new(u64(each(0..3)), :hard), marks_seen = 0
-  _ = player.press("2\r")
+  var player = Player.hiding(u64(each(0..3)), :hard), marks_seen = 0
   for turn in 0..round.turns {
     screen = Screen.new(player.wait(1s))
     :hiding(game) = player.state.stage else break
@@ -829,10 +828,8 @@ test "whatever a hider types early, the round goes as if they had aimed on their
   keyboard = [left, right, up, down, escape, "\r", " "]
   var refusals = 0, finds_while_aiming = 0
   for seed in 0..20 {
-    var hasty = Player.new(u64(seed), :hard)
-    var patient = Player.new(u64(seed), :hard)
+    var hasty = Player.hiding(u64(seed), :hard), patient = Player.hiding(u64(seed), :hard)
     var rng = random.new(seed)
-    _ = (hasty.press("2\r"), patient.press("2\r"))
     loop {
       // These are spread through the pause, which they neither cut short nor draw out.
       keys = List.filled_by(rng.below(5), _ => keyboard[rng.below(keyboard.size)])
@@ -1102,7 +1099,8 @@ test "with no tips left, a hider is told so, and keeps their aim" {
 }
 
 test "a tip that's asked for while Mum and Dad are thinking is aimed after their move" {
-  var early = after_typing_early(each("t", "tt", "t\r", "{left}t")), late = after_typing_early("")
+  var early = Player.hiding(7, :hard), late = Player.hiding(7, :hard)
+  _ = (early.type_early(each("t", "tt", "t\r", "{left}t")), late.type_early(""))
   expect early.screen().contains(is_a_tip) and early.screen().contains("Tips left: 0")
   expect early.screen() == late.press("t") and early.looks() == 2
   expect early.state.stage is :hiding(game) and game.round.placing().child == at(5, 0)
@@ -1110,13 +1108,15 @@ test "a tip that's asked for while Mum and Dad are thinking is aimed after their
 
 test "a hider's request lapses at no cost if they aim or press Esc first" {
   (key, prompt) = each((right, "\n Step right?"), (escape, "\n Keep still?"))
-  var player = after_typing_early("t{key}")
-  expect player.screen().contains(prompt) and player.screen().contains("Tips left: 1")
-  expect player.screen() == after_typing_early(key).screen()
+  var player = Player.hiding(7, :hard)
+  expect player.type_early("t{key}").contains(prompt) and player.screen().contains("Tips left: 1")
+  expect player.screen() == Player.hiding(7, :hard).type_early(key)
 }
 
 test "a hider's request lapses if their move ends the round" {
-  var asking = aiming_early(5, turns: 3, arrow: "t"), silent = aiming_early(5, turns: 3, arrow: "")
+  var asking = Player.hiding(5, :hard), silent = Player.hiding(5, :hard)
+  _ = (asking.take_steps([""; 3]), silent.take_steps([""; 3]))
+  expect asking.press("t").contains("thinking") and silent.screen().contains("thinking")
   expect asking.screen().contains("A tip is on its way.")
   expect asking.wait(computer_pause) == silent.wait(computer_pause)
   expect asking.screen().contains("found you in 4 moves") and asking.press("r") == silent.press("r")
@@ -1130,7 +1130,8 @@ fn Player.outcome(self) -> (List<knowledge.Look>, List<Placing>, u64) {
 }
 
 test "on Hard, seed 7 goes the same for a hider who takes a tip and then keeps still" {
-  var asking = after_typing_early(""), silent = after_typing_early("")
+  var asking = Player.hiding(7, :hard), silent = Player.hiding(7, :hard)
+  _ = (asking.type_early(""), silent.type_early(""))
   expect asking.press("t").contains(is_a_tip) and asking.press(escape).contains("Keep still?")
   _ = (asking.keep_still(), silent.keep_still())
   expect asking.screen().contains("Mum and Dad found you in 13 moves. You lose.")
