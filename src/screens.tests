@@ -22,6 +22,22 @@ pub fn Screen.squares_with(self, mark: Str) -> List<Square> {
   })
 }
 
+pub fn prompt_on(screen: Str) -> Text { screen.lines()[22] }
+
+// Returns the squares with feet on them, and the dog's.
+pub fn figures_on(text: Str) -> (List<Square>, List<Square>) {
+  screen = Screen.new(text)
+  (screen.squares_with("┘ └"), screen.squares_with("dog"))
+}
+
+// Returns the square that "You" is drawn on, and those with an arrow.
+pub fn aim_on(text: Str) -> (List<Square>, List<Square>) {
+  screen = Screen.new(text)
+  (screen.squares_with("You"), ["↑", "↓", "←", "→"].flat_map(arrow => screen.squares_with(arrow)))
+}
+
+pub fn woofs_on(text: Str) -> List<Square> { Screen.new(text).squares_with("woof") }
+
 // Every placing of the child and the dog that fits the screens so far.
 pub type Reasoner { placings: List<Placing> }
 

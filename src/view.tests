@@ -1,93 +1,15 @@
-import colors
 import ./grid { Square }
 import ./keystrokes {
   any_input, arrow_for, down, escape, keys_to_aim, keys_to_make, left, right, shift_tab, strokes_of,
   up,
 }
-import ./knowledge
+import ./player { Player }
 import ./round { Round }
-import ./screens { Reasoner, Screen }
-import ./seeker
+import ./screens { Reasoner, Screen, aim_on, figures_on, prompt_on, woofs_on }
 import ./sight { Placing }
-import ./sketches { at, sketched }
+import ./sketches { at, looks_along, sketched }
 import ./themes { Cell, Theme, contrast, corner_of, place_of }
 import ./yard { Move }
-
-// The program on a screen with no terminal.
-type Player { state: App, session: ui.Session, support: colors.ColorSupport = :ansi256 }
-
-fn Player.launched(seed: u64) -> Player {
-  Player { state: App.new(seed), session: ui.Session.new((80, 24)) }
-}
-
-table keys_to_choose(level: Level) -> Str {
-  :easy   => left
-  :medium => ""
-  :hard   => right
-}
-
-// Returns a player who has chosen this level, and is still on the title screen.
-fn Player.new(seed: u64, level: Level) -> Player {
-  var player = Player.launched(seed)
-  _ = player.press(keys_to_choose(level))
-  player
-}
-
-fn Player.frame(edit self) -> tui.Frame {
-  @session.render((edit provider) => with ui.View = edit provider {
-    show(edit @state, Palette.of(@support))
-  })
-}
-
-// Returns the frame in the colors that the player's terminal is sent.
-fn Player.shown(edit self) -> tui.Frame { themes.shown_with(@support, @frame()) }
-
-fn Player.screen(edit self) -> Text { @frame().text() }
-
-// Each of these returns the screen afterward.
-fn Player.press(edit self, keys: Str) -> Text {
-  @session.send_keys(keys)
-  @screen()
-}
-
-fn Player.wait(edit self, time: Duration) -> Text {
-  @session.advance(time)
-  @screen()
-}
-
-fn Player.seeking(seed: u64, level: Level) -> Player {
-  var player = Player.new(seed, level)
-  _ = player.press("1")
-  player
-}
-
-// Returns a player who has hidden on the spot that's offered. Mum and Dad are thinking.
-fn Player.hiding(seed: u64, level: Level) -> Player {
-  var player = Player.new(seed, level)
-  expect player.press("2\r").contains("thinking")
-  player
-}
-
-// Has a hider wait for each move, and answer it with the next of these arrows, or keep still for
-// "". Returns the screen after each move.
-fn Player.take_steps(edit self, steps: [Str]) -> List<Text> {
-  var screens = List<Text>()
-  for step in steps {
-    screens.push(@wait(computer_pause))
-    _ = @press("{step}\r")
-  }
-
-  screens
-}
-
-// Has a hider type while Mum and Dad think of their first move. Returns the screen after that move.
-fn Player.type_early(edit self, keys: Str) -> Text {
-  expect @press(keys).contains("thinking") and @wait(computer_pause).contains("19 moves")
-  @screen()
-}
-
-// Makes the player the seeker in this round, on the level that they've chosen.
-fn Player.plant(edit self, game: Round) { @state.stage = :seeking(Seeking.of(game, @state.level)) }
 
 test "the title screen has all of the rules, and offers both sides" {
   screen = Player.new(1, :hard).screen()
@@ -118,18 +40,6 @@ test "each level deals the same yard, and nothing in a round changes the level" 
   expect before.contains("Level: {level.title}")
   expect player.press("?{each(left, right)}\r") == before and player.press("0") == before
   expect player.press("{left}{left}{right}").contains("Level: {level.title}")
-}
-
-// Has a player who's choosing a spot hide there, and keep still to the end. Returns the screen
-// after each of the computer's moves.
-fn Player.keep_still(edit self) -> List<Text> {
-  var screens = List<Text>()
-  while @state.stage is not :replay(_, _) {
-    _ = @press("\r")
-    screens.push(@wait(computer_pause))
-  }
-
-  screens
 }
 
 test "on Hard, seed 7 finds a child on the spot that's offered in 13 moves" {
@@ -201,14 +111,6 @@ test "0 leaves a replay for the title screen, where the round has counted once, 
 test "0 does nothing to a hider" {
   var player = Player.new(7, :hard)
   for keys in ["2", "\r"] { expect player.press(keys) == player.press("0") }
-}
-
-// Plays the round that has just been started to its end, with no thought. Returns whether the
-// screen then says that the player won.
-fn Player.play_idly(edit self) -> Bool {
-  if @state.stage is :choosing(_) { _ = @keep_still() }
-  while @state.stage is :seeking(_) { _ = @press("{left}\r\r{right}\r\r") }
-  @screen().contains("You win!")
 }
 
 test "the tally has each level's wins and rounds on each side, however the rounds were started" {
@@ -315,8 +217,6 @@ test "a seeker is shown the feet that a step brings out, whether or not they wai
 }
 
 const held_right = " Wait, something moved! Mum hasn't gone right yet. Enter makes the move."
-
-fn prompt_on(screen: Str) -> Text { screen.lines()[22] }
 
 test "a move that's held says so, until it's made" {
   var player = Player.seeking(7, :medium)
@@ -603,26 +503,6 @@ test "the seeker's whole screen is the same wherever the unseen child and dog ar
   expect histories[0] == histories[1]
 }
 
-// Returns a round as it stands at each look, while Mum walks to and fro, and the child and the dog
-// take these routes. The searchers see the top row plainly, and only feet in the second.
-fn looks_along(child: [Square], dog: [Square]) -> List<Round> {
-  scene = sketched(["tttttttttt", "SSSSSSSSS."], at(2, 0), at(6, 0))
-  var game = Round.new(scene, Placing { child: child[0], dog: dog[0] })
-  var stages: List<Round> = [game]
-  for turn in 1..child.size {
-    game.seek(Move {
-      mover: :searcher(:mum),
-      direction: if turn % 2 == 0 { :right } else { :left },
-    })
-
-    stages.push(game)
-    game.step(Placing { child: child[turn], dog: dog[turn] })
-    stages.push(game)
-  }
-
-  stages
-}
-
 // Returns the frames that a seeker sees as they pick, aim and wait for the step.
 fn frames_at(game: Round) -> List<List<List<Run>>> {
   var player = Player.new(1, :hard), frames = List<List<List<Run>>>()
@@ -764,12 +644,6 @@ test "whatever is typed, nothing panics or is cut off" {
   expect replays > 0
 }
 
-// Returns the squares with feet on them, and the dog's.
-fn figures_on(text: Str) -> (List<Square>, List<Square>) {
-  screen = Screen.new(text)
-  (screen.squares_with(board.feet_glyph), screen.squares_with("dog"))
-}
-
 test "however fast a seeker plays, all that the searchers see is put on the screen" {
   set_time_limit(120s)
   var sightings = 0
@@ -793,16 +667,6 @@ test "however fast a seeker plays, all that the searchers see is put on the scre
   expect sightings > 100
 }
 
-// Counts the looks in the round that's being played or replayed.
-fn Player.looks(self) -> Int {
-  match @state.stage {
-    :menu | :choosing(_) => 0
-    :seeking(game) => game.round.known.looks.size
-    :hiding(game) => game.round.known.looks.size
-    :replay(ended, _) => ended.round.known.looks.size
-  }
-}
-
 test "a key or a wait that doesn't move the round on leaves the luck as it was" {
   set_time_limit(120s)
   seed = each(0..4)
@@ -814,12 +678,6 @@ test "a key or a wait that doesn't move the round on leaves the luck as it was" 
     _ = if rng.below(4) == 0 { player.wait(500ms) } else { player.press(keys) }
     if player.looks() == looks { expect player.state.rng.stand_in() == luck }
   }
-}
-
-// Returns the square that "You" is drawn on, and those with an arrow.
-fn aim_on(text: Str) -> (List<Square>, List<Square>) {
-  screen = Screen.new(text)
-  (screen.squares_with("You"), ["↑", "↓", "←", "→"].flat_map(arrow => screen.squares_with(arrow)))
 }
 
 test "whatever a hider types early, the round goes as if they had aimed on their own turn" {
@@ -986,11 +844,6 @@ test "whatever is previewed, all shading stands out from its ground, in the lege
 
 const is_a_tip = "This is a tip."
 
-fn Player.seekers_game(self) -> Seeking {
-  :seeking(game) = @state.stage else panic("the player is seeking")
-  game
-}
-
 test "on Medium a seeker has three tips, and asking again in a turn is free" {
   var player = Player.seeking(7, :medium)
   expect player.screen().contains("Tips left: 3") and player.screen().contains("t tip")
@@ -1122,13 +975,6 @@ test "a hider's request lapses if their move ends the round" {
   expect asking.screen().contains("found you in 4 moves") and asking.press("r") == silent.press("r")
 }
 
-// Returns the real course of the round that's being replayed, and the luck that's left.
-fn Player.outcome(self) -> (List<knowledge.Look>, List<Placing>, u64) {
-  :replay(ended, _) = @state.stage else panic("the round is over")
-  var luck = copy @state.rng
-  (ended.round.known.looks, ended.round.route, luck.next())
-}
-
 test "on Hard, seed 7 goes the same for a hider who takes a tip and then keeps still" {
   var asking = Player.hiding(7, :hard), silent = Player.hiding(7, :hard)
   _ = (asking.type_early(""), silent.type_early(""))
@@ -1167,8 +1013,6 @@ test "the same moves give the same round, whenever tips are asked for" {
 const barks = "You whistle, and the dog barks."
 const right_there = "The dog is right there."
 const had_it = "You've had your whistle."
-
-fn woofs_on(text: Str) -> List<Square> { Screen.new(text).squares_with("woof") }
 
 test "a whistle marks the dog's square, costs nothing and is had only once" {
   var player = Player.seeking(7, :medium)
@@ -1255,14 +1099,6 @@ test "a tip that's paid for stays aimed through a whistle, and is still free" {
   expect player.press("{escape}t").contains(is_a_tip) and player.screen().contains("Tips left: 2")
 }
 
-// Starts the replay of a round that has just ended, and returns each screen from there to its end.
-fn Player.replay_screens(edit self) -> List<Text> {
-  var screens: List<Text> = [@press(" {left}")]
-  while @press(right) != screens[screens.size - 1] { screens.push(@screen()) }
-  expect screens.size == @looks()
-  screens
-}
-
 test "the replay tells of a whistle at its moment, and has the same steps as without it" {
   (before, moment) = each(("", 0), ("m{left}\r", 2))
   var whistling = Player.seeking(2, :medium), silent = Player.seeking(2, :medium)
@@ -1293,12 +1129,6 @@ test "the replay doesn't tell of a whistle that wasn't needed" {
   expect player.replay_screens().all(screen => {
     not screen.contains("whistle") and not screen.contains(right_there)
   })
-}
-
-// Has the player make Hard's move.
-fn Player.play_well(edit self, edit rng: Rng) {
-  move = seeker.choose_move(@seekers_game().round.known, :hard, edit rng)
-  _ = @press(keys_to_make(move))
 }
 
 test "after a whistle, the shading is just what could be worked out, in the round and its replay" {
