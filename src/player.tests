@@ -12,7 +12,7 @@ import ./round { Round }
 import ./seeker
 import ./seeking { Seeking }
 import ./sight { Placing }
-import ./themes
+import ./themes { Theme }
 import ./view
 
 // The tests have their own numbers for the pauses, so that a change to one is noticed.
@@ -153,4 +153,22 @@ pub fn Player.outcome(self) -> (List<knowledge.Look>, List<Placing>, u64) {
   :replay(ended, _) = @state.stage else panic("the round is over")
   var luck = copy @state.rng
   (ended.round.known.looks, ended.round.route, luck.next())
+}
+
+// Returns the glyphs whose contrast is under 3 to 1, which is WCAG's least for a graphic. On the
+// yard's ground it leaves out the washing, and in 256 colors the small marks too.
+pub fn Player.faint_glyphs(edit self, theme: Theme) -> Set<Char> {
+  frame = @shown()
+  grounds = if frame.text().contains("only feet show") { themes.legends_grounds(frame) } else { [] }
+  left_out = (if @support is :ansi16 { "█▌▐▚╵─" } else { "█▌▐▚╵─•_·!" }).char_list()
+  var faint = Set<Char>()
+  for row in themes.cells_of(frame) {
+    for cell in row {
+      if cell.glyph == ' ' { continue }
+      if grounds.has(cell.style.background) and left_out.has(cell.glyph) { continue }
+      if cell.contrast(theme) < 3.0 { faint.add(cell.glyph) }
+    }
+  }
+
+  faint
 }

@@ -38,6 +38,8 @@ pub fn aim_on(text: Str) -> (List<Square>, List<Square>) {
 
 pub fn woofs_on(text: Str) -> List<Square> { Screen.new(text).squares_with("woof") }
 
+pub const is_a_tip = "This is a tip."
+
 // Every placing of the child and the dog that fits the screens so far.
 pub type Reasoner { placings: List<Placing> }
 

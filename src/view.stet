@@ -191,7 +191,7 @@ fn show_keys(palette: Palette, keys: [(Text, Text)]) {
   ui.styled_text(runs, wraps: false)
 }
 
-fn seeking_page(game: Seeking) -> Page {
+pub fn seeking_page(game: Seeking) -> Page {
   claim identical(result.picture, game.picture())
 
   Page {
