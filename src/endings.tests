@@ -7,7 +7,7 @@ import ./replay { Replay }
 import ./round { Round }
 import ./screens { Screen }
 import ./sight { Placing }
-import ./sketches { at, sketched }
+import ./sketches { at, two_sheets_and_a_towel }
 import ./yard { Move }
 
 // Returns a player who has walked Mum to and fro until supper. Each second Enter makes a move that
@@ -81,7 +81,7 @@ test "while the round is over, Space starts the replay at once, and r, x and 0 l
 
 // Returns a player whose round has just ended. The child went left twice, and then up to a sheet.
 fn at_the_end(side: Side, is_found: Bool) -> Player {
-  scene = sketched(["SSS.SSS.tt"], at(4, 0), at(0, 0))
+  scene = two_sheets_and_a_towel()
   var game = Round.new(scene, Placing { child: at(6, 2), dog: at(9, 5) })
   for turn in 0..19 {
     game.seek(Move { mover: :piece(2), direction: if turn % 2 == 0 { :left } else { :right } })

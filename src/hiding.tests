@@ -1,14 +1,8 @@
-import ./sketches { at, sketched }
+import ./sketches { at, sketched, two_sheets_and_a_towel }
 import ./knowledge
 
 fn choosing(spot: Square, level: Level = :hard) -> Choosing {
-  Choosing {
-    scene: sketched(["SSS.SSS.tt"], at(4, 0), at(0, 0)),
-    spot,
-    dog: at(9, 5),
-    level,
-    tips: Tips.new(level),
-  }
+  Choosing { scene: two_sheets_and_a_towel(), spot, dog: at(9, 5), level, tips: Tips.new(level) }
 }
 
 // Starts a round with the child on this spot, and has the seeker slide the towel.

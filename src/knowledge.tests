@@ -1,12 +1,9 @@
-import ./sketches { at, sketched }
+import ./sketches { at, towel_yard }
 
 fn look_at(scene: Yard, event: Event, child: Square, dog: Square) -> Look {
   view = sight.sight_in(scene)
   Look { event, yard: scene, sight: view, seen: sighting(view, Placing { child, dog }) }
 }
-
-// The searchers see the top row plainly, and only feet in the second.
-fn towel_yard() -> Yard { sketched(["tttttttttt", "SSSSSSSSS."], at(2, 0), at(6, 0)) }
 
 test "with no feet to be seen, only the hidden squares are shaded" {
   known = Knowledge.new(look_at(towel_yard(), :start, at(4, 4), at(0, 5)))

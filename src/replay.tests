@@ -1,10 +1,10 @@
-import ./sketches { at, sketched }
+import ./sketches { at, two_sheets_and_a_towel }
 import ./yard { Move }
 
 // The child goes left, keeps still and goes up, and then its sheet is slid away. Also returns the
 // shading that was shown after each look.
 fn short_round() -> (Round, List<Set<Square>>) {
-  scene = sketched(["SSS.SSS.tt"], at(4, 0), at(0, 0))
+  scene = two_sheets_and_a_towel()
   var game = Round.new(scene, Placing { child: at(5, 3), dog: at(9, 5) })
   var shown: List<Set<Square>> = [game.known.shading()]
   for turn, child in [at(4, 3), at(4, 3), at(4, 2)] {

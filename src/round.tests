@@ -1,14 +1,10 @@
 import random
-import ./sketches { at, sketched }
+import ./sketches { at, sketched, slide, two_sheets_and_a_towel }
 
 // The child is behind the second sheet, which has room to slide either way.
 fn behind_a_sheet() -> Round {
-  scene = sketched(["SSS.SSS.tt"], at(4, 0), at(0, 0))
+  scene = two_sheets_and_a_towel()
   Round.new(scene, Placing { child: at(4, 1), dog: at(9, 5) })
-}
-
-fn slide(index: Size, direction: grid.Direction) -> Move {
-  Move { mover: :piece(index), direction }
 }
 
 test "the child can't start in plain sight" {

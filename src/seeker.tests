@@ -1,7 +1,7 @@
 import ./grid { Direction }
 import ./hider
 import ./round { Round }
-import ./sketches { at, sketched }
+import ./sketches { at, shaded_in_sight, sketched, walk }
 import ./yard { Mover }
 
 type Habit = keeps_still | roams | careful
@@ -73,12 +73,6 @@ test "it makes the same move wherever the unseen child really is" {
   expect moves[0] == moves[1] and moves[0] == moves[2]
 }
 
-// Returns how many shaded squares would be in plain sight after this move.
-fn shaded_in_sight(game: Round, move: Move) -> Int {
-  view = sight.sight_in(game.known.latest().yard.after(move))
-  game.known.shading().count(square => view.at(square) is :plain)
-}
-
 // Returns a round of seed 66 at its 20th move, with the child keeping still in the top right
 // corner.
 fn at_the_last_move() -> Round {
@@ -119,9 +113,10 @@ fn at_the_last_move() -> Round {
 
 test "its 20th move uncovers three shaded squares, where moving Mum left would" {
   var rng = random.new(each(0..5))
-  game = at_the_last_move()
-  expect shaded_in_sight(game, Move { mover: :searcher(:mum), direction: :left }) == 3
-  expect shaded_in_sight(game, choose_move(game.known, each(Level.all), edit rng)) == 3
+  known = at_the_last_move().known
+  for move in [walk(:mum, :left), choose_move(known, each(Level.all), edit rng)] {
+    expect shaded_in_sight(known, known.latest().yard.after(move)) == 3
+  }
 }
 
 // Returns a round at its 20th move, after aimless moves. Returns none if one found the child.
@@ -145,9 +140,11 @@ test "no move would uncover more shaded squares than its 20th, even if just one 
   for seed in 0..40 {
     var rng = random.new(seed)
     game = after_aimless_moves(edit rng) else continue
-    counts = game.known.latest().yard.options().map(option => shaded_in_sight(game, option.0))
+    scene = game.known.latest().yard
+    counts = scene.options().map(option => shaded_in_sight(game.known, option.1))
     for level in Level.all {
-      expect counts.max() == shaded_in_sight(game, choose_move(game.known, level, edit rng))
+      chosen = choose_move(game.known, level, edit rng)
+      expect counts.max() == shaded_in_sight(game.known, scene.after(chosen))
     }
 
     if counts.filter(count => count >= 3) == [3] { lone_threes += 1 }

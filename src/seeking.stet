@@ -11,7 +11,7 @@ import ./round { Round, Whistle }
 import ./seeker
 import ./sight { Placing }
 import ./tips { Tips }
-import ./yard { Blocked, Move, Mover, Yard }
+import ./yard { Blocked, Move, Mover }
 
 pub type Seeking {
   pub readonly round: Round,

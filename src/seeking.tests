@@ -1,7 +1,7 @@
-import ./sketches { at, sketched }
+import ./sketches { at, shaded_in_sight, sketched, two_sheets_and_a_towel }
 
 fn seeking_for(child: Square) -> Seeking {
-  scene = sketched(["SSS.SSS.tt"], at(4, 0), at(0, 0))
+  scene = two_sheets_and_a_towel()
   Seeking.of(Round.new(scene, Placing { child, dog: at(9, 5) }), :hard)
 }
 
@@ -47,7 +47,7 @@ test "the child gets its step even if the player doesn't wait" {
 test "a hurried move stays aimed if the step changes what's seen, until it's confirmed again" {
   var rng = random.new(1), outcomes = Set<Bool>()
   for _ in 0..30 {
-    scene = sketched(["SSS.SSS.tt"], at(4, 0), at(0, 0))
+    scene = two_sheets_and_a_towel()
     var game = Seeking.of(Round.new(scene, Placing { child: at(9, 4), dog: at(2, 0) }), :hard)
     for _ in 0..2 {
       game.aim_at(:right)
@@ -115,8 +115,8 @@ test "every tip is a legal move, and no move would uncover more shaded squares t
       game.confirm(edit rng)
       expect game.round.moves_made() == turn + 1
       if turn == 19 {
-        counts = known.latest().yard.options().map(option => uncovered(known, option.1))
-        expect counts.max() == uncovered(known, game.round.known.latest().yard)
+        counts = known.latest().yard.options().map(option => shaded_in_sight(known, option.1))
+        expect counts.max() == shaded_in_sight(known, game.round.known.latest().yard)
         last_tips += 1
       }
 
@@ -125,9 +125,4 @@ test "every tip is a legal move, and no move would uncover more shaded squares t
   }
 
   expect last_tips > 0
-}
-
-fn uncovered(known: Knowledge, scene: Yard) -> Int {
-  view = sight.sight_in(scene)
-  known.shading().count(square => view.at(square) is :plain)
 }

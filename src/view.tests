@@ -1,8 +1,5 @@
 // The ordinary keys of a round, and what holds whatever is pressed.
-import ./keystrokes {
-  any_input, arrow_for, down, escape, keys_to_aim, keys_to_make, left, right, shift_tab, strokes_of,
-  up,
-}
+import ./keystrokes { any_input, escape, left, right, shift_tab }
 import ./player { Player }
 
 test "the hider picks a spot, and steps after the computer has moved" {

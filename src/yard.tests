@@ -1,10 +1,4 @@
-import ./sketches { at, sketched }
-
-fn walk(searcher: Searcher, direction: Direction) -> Move {
-  Move { mover: :searcher(searcher), direction }
-}
-
-fn slide(index: Size, direction: Direction) -> Move { Move { mover: :piece(index), direction } }
+import ./sketches { at, sketched, slide, walk }
 
 test "a searcher is stopped by the fence, by any washing and by the other searcher" {
   start = sketched(["SSStt....."], at(2, 0), at(3, 0))
