@@ -67,6 +67,14 @@ test "the arrows do nothing while the round is over, and the replay starts on ti
   expect player.wait(10s) == paused
 }
 
+test "the rules start the wait for the replay afresh" {
+  var player = just_found()
+  _ = (player.wait(2s), player.press("?"), player.wait(3s))
+  ending = player.press("?")
+  expect ending.contains("The round is over") and player.wait(2499ms) == ending
+  expect player.wait(1ms).contains("Ready or not")
+}
+
 test "while the round is over, Space starts the replay at once, and r, x and 0 leave" {
   (key, shown) = each(
     (" ", "Ready or not"),

@@ -140,6 +140,17 @@ test "a move that's held says so, until it's made" {
   expect prompt_on(made) == " Mum is picked. Aim with the arrows, or pick washing by its letter."
 }
 
+test "a tip that's refused leaves a move held, and aiming the same way again doesn't" {
+  var player = Player.seeking(156, :hard)
+  expect prompt_on(player.press("t1{left}\r{right}\r")) == held_right
+  refused = player.press("t")
+  expect refused.contains("No tips left.") and prompt_on(refused) == held_right
+
+  aimed = player.press(right)
+  expect prompt_on(aimed).starts_with(" Mum would go right")
+  expect not aimed.contains("No tips left.") and aimed.contains("19 moves")
+}
+
 test "a move isn't called held if it wasn't hurried, is blocked, is aimed anew or was made" {
   var patient = Player.seeking(7, :medium)
   _ = (patient.press("{left}\r"), patient.wait(computer_pause))

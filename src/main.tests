@@ -40,6 +40,17 @@ test "it says so if there's no terminal" {
   expect main() == 1 and Log.lines.any(line => line.contains("can't use the terminal"))
 }
 
+test "a bad seed is refused, and nothing is drawn" {
+  (seed, message) = each(
+    ("abc", "feet: SEED has to be an integer (see --help)"),
+    ("-1", "feet: SEED is out of range (see --help)"),
+    ("18446744073709551616", "feet: SEED is out of range (see --help)"),
+  )
+
+  Env.arguments = [seed]
+  expect main() == 2 and Log.lines == [message] and Stdout.out.is_empty()
+}
+
 // Returns all that's drawn when a round is started with these arguments.
 fn first_yard(args: List<Text>) -> List<u8> {
   Env.arguments = args

@@ -1,4 +1,5 @@
 // The page of rules that ? opens during a round.
+import ./keystrokes { escape, left }
 import ./player { Player }
 
 test "? shows the rules, and the round waits for them" {
@@ -6,6 +7,13 @@ test "? shows the rules, and the round waits for them" {
   expect player.press("2\r?").contains("The dog wanders too.")
   _ = player.wait(10s)
   expect player.press(each("\r", "?")).contains("20 moves until supper")
+}
+
+test "Esc or Space closes the rules, and leaves a move aimed" {
+  var player = Player.seeking(7, :medium)
+  aimed = player.press("m{left}")
+  expect aimed.contains("Sheet M would go left") and player.press("?").contains("back to the yard")
+  expect player.press(each(escape, " ")) == aimed
 }
 
 test "the rules explain levels and tips, and t does nothing there" {

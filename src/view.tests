@@ -1,6 +1,7 @@
 // The ordinary keys of a round, and what holds whatever is pressed.
-import ./keystrokes { any_input, escape, left, right, shift_tab }
+import ./keystrokes { any_input, escape, left, right, shift_tab, up }
 import ./player { Player }
+import ./screens { prompt_on }
 
 test "the hider picks a spot, and steps after the computer has moved" {
   var player = Player.new(1, :hard)
@@ -37,10 +38,42 @@ test "washing is picked by its letter in either case, or by Tab" {
   expect Player.seeking(1, :hard).press(each("b", "B", "\t\t\t", "c{shift_tab}")).contains("‹B›")
 }
 
+test "washing that can't go says why, and Enter then costs no move" {
+  var player = Player.seeking(7, :medium)
+  for (key, prompt) in [
+    ("a", " Sheet A is picked. Aim with ← or →, or pick a searcher with 1 or 2."),
+    (left, " Sheet A can't go left: it's up against the post."),
+    (up, " Sheet A can't go up: washing only slides along its line."),
+  ] {
+    expect prompt_on(player.press(key)) == prompt
+  }
+
+  expect player.press("\r").contains("20 moves")
+}
+
+test "Mum can't walk into Dad" {
+  var player = Player.seeking(7, :medium)
+  for _ in 0..4 { _ = (player.press("{right}\r"), player.wait(computer_pause)) }
+  blocked = player.press("{right}\r")
+  expect prompt_on(blocked) == " Mum can't go right: the other searcher is there."
+  expect blocked.contains("16 moves")
+}
+
 test "s turns the shading off and on" {
   var player = Player.seeking(1, :hard)
   expect player.screen().contains("░")
   expect not player.press("s").contains("░")
+  expect player.press("s").contains("░")
+}
+
+test "the shading stays off in the replay and the next round, since s does nothing on the title" {
+  var player = Player.hiding(5, :hard)
+  _ = (player.press("s"), player.keep_still())
+  for (keys, stage) in [("", "found you in 4 moves"), (" ", "Replay"), ("0s1", "You're seeking")] {
+    screen = player.press(keys)
+    expect screen.contains(stage) and not screen.contains("░")
+  }
+
   expect player.press("s").contains("░")
 }
 
@@ -50,6 +83,18 @@ test "a window that's too small says so, and takes no moves" {
   expect player.press("{left}\r").contains("needs a window of 80 by 24")
   player.session.resize((100, 30))
   expect player.screen().contains("20 moves until supper")
+}
+
+test "while the window is too small, Mum and Dad wait, and a hider's keys do nothing" {
+  var player = Player.hiding(7, :hard)
+  player.session.resize((79, 24))
+  _ = (player.screen(), player.wait(2s), player.press("t{right}"))
+  player.session.resize((80, 24))
+  expect player.screen().contains("thinking") and player.screen().contains("20 moves")
+
+  moved = player.wait(computer_pause)
+  expect moved.contains("Sheet M slid left.") and moved.contains("Tips left: 1")
+  expect prompt_on(moved).starts_with(" Keep still?")
 }
 
 test "an Enter that's ignored doesn't change how a seed plays out" {
