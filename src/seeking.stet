@@ -13,6 +13,8 @@ import ./sight { Placing }
 import ./tips { Tips }
 import ./yard { Blocked, Move, Mover }
 
+part proofs/seeking
+
 pub type Seeking {
   pub readonly round: Round,
   level: Level,
@@ -69,17 +71,6 @@ pub fn Seeking.aim_at(edit self, direction: Direction) {
 pub fn Seeking.cancel(edit self) {
   (@aim, @is_held) = (none, false)
   @tips.dismiss()
-}
-
-// Says that a tip has been paid for, and that what's aimed is a legal move.
-spec fn has_given_tip(before: Seeking, after: Seeking) -> Bool {
-  tips.is_charged_once(before.tips, after.tips)
-    and after.tips.request == :given
-    and after.aim is some(direction)
-    and yard.is_legal(after.round.known.latest().yard, Move { mover: after.selected, direction })
-    and if after.round.moves_made() == 19 {
-      seeker.uncovers_the_most(after.round.known, Move { mover: after.selected, direction })
-    }
 }
 
 // If the child is about to step, the answer waits until it has.
@@ -146,13 +137,6 @@ pub fn Seeking.confirm(edit self, edit rng: Rng) {
   @round.seek(Move { mover: @selected, direction }) catch _ { return }
   (@aim, @is_held, @whistled) = (none, false, none)
   @tips.end_turn()
-}
-
-// Says that a step was due, and that it changed what the searchers see.
-spec fn step_brought_news(before: Round, after: Round) -> Bool {
-  before.phase() is :hider_to_step
-    and after.known.looks.get(before.known.looks.size) is some(look)
-    and look.seen != before.known.latest().seen
 }
 
 // Takes the child's step, if it's due, and then gives any tip that was waiting for it.
@@ -222,134 +206,6 @@ pub fn Seeking.whistle(edit self, edit rng: Rng) {
   if is_step_taken { @step_child(edit rng) }
   @whistled = @round.whistle() catch _ { return }
   if is_step_taken { @give_tip_if_due() }
-}
-
-// A tip doesn't peek. It's the same in any two rounds that have looked alike, whatever their levels
-// and their luck, and whether it's given at once or after the child's step.
-pub fn a_tip_does_not_peek(
-  take a: Seeking,
-  take b: Seeking,
-  edit luck_a: Rng,
-  edit luck_b: Rng,
-) -> ProofOnly<Bool> {
-  claim result
-
-  a.ask_for_tip()
-  b.ask_for_tip()
-  a.play_computer(edit luck_a)
-  b.play_computer(edit luck_b)
-  proof_only(
-    if identical(a.round.known, b.round.known)
-        and a.tips.request == :given
-        and b.tips.request == :given {
-      a.selected == b.selected and a.aim == b.aim
-    }
-  )
-}
-
-// A tip that a whistle brings on goes by all that's known after the dog's answer, and nothing else.
-pub fn a_waiting_tip_goes_by_the_bark(take game: Seeking, edit luck: Rng) -> ProofOnly<Bool> {
-  proved require game.round.phase() is :hider_to_step, not game.round.has_whistled()
-  proved require game.tips.request == :waiting
-  claim result
-
-  game.whistle(edit luck)
-  move = tips.move_for(game.round.known)
-  proof_only(game.selected == move.mover and game.aim == move.direction)
-}
-
-// Whatever tips have been taken or asked for, the child's step, or else confirming the same move,
-// leaves the same round and the same luck.
-pub fn tips_change_no_luck(
-  take a: Seeking,
-  take b: Seeking,
-  luck: Rng,
-  is_confirmed: Bool,
-) -> ProofOnly<Bool> {
-  proved require identical(a.round, b.round), a.level == b.level
-  proved require if is_confirmed { a.selected == b.selected and a.aim == b.aim }
-  claim result
-
-  var luck_a = luck, luck_b = luck
-  if is_confirmed {
-    a.confirm(edit luck_a)
-    b.confirm(edit luck_b)
-  } else {
-    a.play_computer(edit luck_a)
-    b.play_computer(edit luck_b)
-  }
-
-  proof_only(identical(a.round, b.round) and identical(luck_a, luck_b))
-}
-
-// Whistling and then waiting leaves the same course of events, and the same luck, as just waiting.
-pub fn a_whistle_changes_no_luck(game: Seeking, luck: Rng) -> ProofOnly<Bool> {
-  claim result
-
-  var whistling = copy game, whistling_luck = luck
-  whistling.whistle(edit whistling_luck)
-  whistling.play_computer(edit whistling_luck)
-
-  var silent = copy game, silent_luck = luck
-  silent.play_computer(edit silent_luck)
-  proof_only(
-    round.is_same_course(whistling.round, silent.round) and identical(whistling_luck, silent_luck)
-  )
-}
-
-// These two say that a bark changes nothing later either, whether the player waits or moves.
-pub fn a_bark_changes_no_step(take a: Seeking, take b: Seeking, luck: Rng) -> ProofOnly<Bool> {
-  proved require round.is_same_course(a.round, b.round), a.level == b.level
-  claim result
-
-  var luck_a = luck, luck_b = luck
-  prove a.round.known.latest().yard == b.round.known.latest().yard
-  prove a.round.known.latest().seen == b.round.known.latest().seen
-  prove a.round.phase() == b.round.phase()
-  a.play_computer(edit luck_a)
-  b.play_computer(edit luck_b)
-  prove identical(luck_a, luck_b)
-  prove a.round.route == b.round.route
-  prove a.round.known.latest().seen == b.round.known.latest().seen
-  proof_only(round.is_same_course(a.round, b.round) and identical(luck_a, luck_b))
-}
-
-pub fn a_bark_changes_no_move(take a: Seeking, take b: Seeking, luck: Rng) -> ProofOnly<Bool> {
-  proved require round.is_same_course(a.round, b.round), a.level == b.level
-  proved require a.selected == b.selected, a.aim == b.aim
-  claim result
-
-  var luck_a = luck, luck_b = luck
-  prove a.round.known.latest().yard == b.round.known.latest().yard
-  prove a.round.known.latest().seen == b.round.known.latest().seen
-  prove a.round.phase() == b.round.phase()
-  spec was_a = a.round
-  spec was_b = b.round
-  a.confirm(edit luck_a)
-  b.confirm(edit luck_b)
-  prove identical(luck_a, luck_b)
-  spec next = was_a.route.size
-  prove if was_a.phase() is :hider_to_step and next < a.round.route.size {
-    next < b.round.route.size and a.round.route[next] == b.round.route[next]
-  }
-
-  prove if was_a.phase() is :hider_to_step and next < a.round.route.size {
-    a.round.known.looks[next].yard == was_a.known.latest().yard
-  }
-
-  prove if was_b.phase() is :hider_to_step and next < b.round.route.size {
-    b.round.known.looks[next].yard == was_b.known.latest().yard
-  }
-
-  proof round.same_scene_looks_the_same(a.round, b.round, next)
-  proof round.same_scene_looks_the_same(a.round, b.round, next + 1)
-
-  prove step_brought_news(was_a, a.round) == step_brought_news(was_b, b.round)
-  prove a.round.moves_made() == b.round.moves_made()
-  prove a.round.route == b.round.route
-  prove a.round.known.latest().yard == b.round.known.latest().yard
-  prove a.round.known.latest().seen == b.round.known.latest().seen
-  proof_only(round.is_same_course(a.round, b.round) and identical(luck_a, luck_b))
 }
 
 pub fn Seeking.picture(self) -> Picture {
@@ -426,4 +282,22 @@ table reason(blocked: Blocked) -> Str {
   :post          => "it's up against the post"
   :off_the_line  => "washing only slides along its line"
   :no_such_piece => "it isn't on a line"
+}
+
+// Says that a tip has been paid for, and that what's aimed is a legal move.
+spec fn has_given_tip(before: Seeking, after: Seeking) -> Bool {
+  tips.is_charged_once(before.tips, after.tips)
+    and after.tips.request == :given
+    and after.aim is some(direction)
+    and yard.is_legal(after.round.known.latest().yard, Move { mover: after.selected, direction })
+    and if after.round.moves_made() == 19 {
+      seeker.uncovers_the_most(after.round.known, Move { mover: after.selected, direction })
+    }
+}
+
+// Says that a step was due, and that it changed what the searchers see.
+spec fn step_brought_news(before: Round, after: Round) -> Bool {
+  before.phase() is :hider_to_step
+    and after.known.looks.get(before.known.looks.size) is some(look)
+    and look.seen != before.known.latest().seen
 }
