@@ -1,6 +1,7 @@
 // The whole state of the program, and how one stage leads to the next. It knows nothing about keys.
 import random { Rng }
-import ./hiding { Choosing, Hiding }
+import ./choosing { Choosing }
+import ./hiding { Hiding }
 import ./level { Level }
 import ./replay { Replay }
 import ./round { Round }

@@ -11,79 +11,25 @@ import ./round { Round }
 import ./seeker
 import ./sight { Placing }
 import ./tips { Tips }
-import ./yard { Yard }
+import ./warnings { is_marked, risky_squares, verdict }
+import ./yard
 
 part proofs/hiding
-
-// Before the round starts, the child can go anywhere.
-pub type Choosing { scene: Yard, spot: Square, dog: Square, level: Level, pub readonly tips: Tips }
-
-pub fn Choosing.new(level: Level, edit rng: Rng) -> Choosing {
-  spot = Square { column: grid.columns / 2, row: 0 }
-  Choosing {
-    scene: yard.deal(edit rng),
-    spot,
-    dog: hider.place_dog(edit rng),
-    level,
-    tips: Tips.new(level),
-  }
-}
-
-pub fn Choosing.aim_at(edit self, direction: Direction) {
-  if @spot.toward(direction) is some(next) { @spot = next }
-  @tips.dismiss()
-}
-
-pub fn Choosing.ask_for_tip(edit self) {
-  claim @scene == old @scene and @dog == old @dog and @level == old @level
-  claim if old @tips.left != 0 or old @tips.is_paid_for {
-    tips.is_charged_once(old @tips, @tips) and geometry.visibility(@scene, @spot) is not :plain
-  } else {
-    @spot == old @spot and @tips.left == old @tips.left
-  }
-
-  @tips.ask()
-  if @tips.grant() { @spot = tips.spot_in(@scene) }
-}
-
-// Returns none if the spot is in plain sight, which the prompt already says.
-pub fn Choosing.confirm(self) -> Hiding? {
-  claim (result is none) == (geometry.visibility(@scene, @spot) is :plain)
-  claim if result is some(game) {
-    game.round.route == [Placing { child: @spot, dog: @dog }]
-      and game.round.known.latest().yard == @scene
-      and game.level == @level
-  }
-
-  started = Round.new(@scene, Placing { child: @spot, dog: @dog }) catch _ { return none }
-  var game = Hiding { round: started, level: @level, tips: @tips }
-  game.tips.end_turn()
-  game
-}
-
-pub fn Choosing.picture(self) -> Picture {
-  claim result.yard == @scene and result.child == @spot and result.dog == @dog
-  claim every square: Square { result.risky.has(square) == is_marked(@scene, square) }
-
-  Picture {
-    yard: @scene,
-    child: @spot,
-    dog: @dog,
-    is_players_child: true,
-    risky: risky_squares(@scene),
-  }
-}
-
-pub fn Choosing.prompt(self) -> Text { "Hide here? {verdict(@scene, @spot)}" }
 
 // With no aim, the child keeps still.
 pub type Hiding {
   pub readonly round: Round,
-  level: Level,
+  pub readonly level: Level,
   pub readonly tips: Tips,
   aim: Direction? = none,
 }
   claim if @aim is some(direction) { @round.placing().child.toward(direction) is not none }
+
+// Takes over the tips that are left from choosing a spot, which was a turn of its own.
+pub fn Hiding.new(started: Round, level: Level, take tips: Tips) -> Hiding {
+  tips.end_turn()
+  Hiding { round: started, level, tips }
+}
 
 // The player may aim while the computer is thinking. Aiming back the other way returns to the
 // child's own square.
@@ -227,29 +173,6 @@ pub fn Hiding.prompt(self) -> Text {
   if @round.phase() is not :hider_to_step { return "Mum and Dad are thinking…" }
   question = if @aim is some(direction) { "Step {direction.name}?" } else { "Keep still?" }
   "{question} {verdict(@round.known.latest().yard, @target())}"
-}
-
-// Says that a square isn't in plain sight yet, but could be after one move.
-spec fn is_marked(scene: Yard, square: Square) -> Bool {
-  sight.can_be_uncovered(scene, square) and geometry.visibility(scene, square) is not :plain
-}
-
-fn risky_squares(scene: Yard) -> Set<Square> {
-  claim every square: Square { result.has(square) == is_marked(scene, square) }
-
-  view = sight.sight_in(scene)
-  risky = sight.at_risk(scene)
-  Set.of(grid.squares().filter(square => risky.at(square) and view.at(square) is not :plain))
-}
-
-fn verdict(scene: Yard, square: Square) -> Str {
-  match (sight.sight_in(scene).at(square), sight.at_risk(scene).at(square)) {
-    (:plain, _) => "You can't: it's in plain sight."
-    (:feet, true) => "Your feet will show, and one move could find you!"
-    (:feet, false) => "Your feet will show, but no one move can find you."
-    (:hidden, true) => "You're out of sight, but one move could find you!"
-    (:hidden, false) => "You're out of sight, and no one move can find you."
-  }
 }
 
 // Says that a tip has been paid for, and that what's aimed is an allowed step, with no `!` if there

@@ -1,24 +1,11 @@
-import ./sketches { at, sketched, two_sheets_and_a_towel }
-import ./knowledge
-
-fn choosing(spot: Square, level: Level = :hard) -> Choosing {
-  Choosing { scene: two_sheets_and_a_towel(), spot, dog: at(9, 5), level, tips: Tips.new(level) }
-}
+import ./choosing { Choosing, standing_on, with_unlimited_tips }
+import ./sketches { at }
 
 // Starts a round with the child on this spot, and has the seeker slide the towel.
 fn due_to_step(spot: Square) -> Hiding {
-  var game = choosing(spot).confirm() else panic("the spot is in plain sight")
+  var game = standing_on(spot).confirm() else panic("the spot is in plain sight")
   game.round.seek(yard.Move { mover: :piece(2), direction: :left })
   game
-}
-
-test "the player can't start in plain sight, and is told so" {
-  var start = choosing(at(4, 1))
-  expect start.prompt() == "Hide here? You're out of sight, but one move could find you!"
-  start.aim_at(:up)
-  start.aim_at(:up)
-  expect start.spot == at(4, 0) and start.confirm() is none
-  expect start.prompt() == "Hide here? You can't: it's in plain sight."
 }
 
 test "however often the arrows are pressed, the child goes one square" {
@@ -46,7 +33,7 @@ test "a step into plain sight is refused" {
 }
 
 test "the child can aim while the computer is thinking, but not step" {
-  var game = choosing(at(5, 4)).confirm() else panic("the spot is hidden"), rng = random.new(1)
+  var game = standing_on(at(5, 4)).confirm() else panic("the spot is hidden"), rng = random.new(1)
   game.aim_at(:left)
   game.confirm(edit rng)
   expect game.round.route.size == 1 and game.picture().child == at(4, 4)
@@ -66,15 +53,15 @@ test "a child who stays off the marked squares isn't found by the next move" {
 
 test "the computer makes one and the same move, wherever the child is out of sight" {
   (level, seed) = (each(Level.all), each(1..=4))
-  first = choosing(at(9, 4))
-  view = sight.sight_in(first.scene)
+  first = standing_on(at(9, 4))
+  view = sight.sight_in(first.picture().yard)
   hidden = grid.squares().filter(square => view.at(square) is :hidden)
 
   // A computer that peeked could find the child on some of these.
   expect hidden.count(square => first.picture().risky.has(square)) > 5
   var events = List<knowledge.Event>()
   for spot in hidden {
-    var game = choosing(spot, level).confirm() else panic("the spot is hidden")
+    var game = standing_on(spot, level).confirm() else panic("the spot is hidden")
     var rng = random.new(seed)
     game.play_computer(edit rng)
     events.push_unique(game.round.known.latest().event)
@@ -95,44 +82,16 @@ test "the dog wanders whether the child steps or keeps still" {
   expect reached == Set.of([at(9, 5), at(8, 5), at(9, 4)])
 }
 
-test "each round has a new wash, and the dog starts anywhere" {
-  var rng = random.new(1)
-  starts = List.filled_by(600, _ => Choosing.new(:hard, edit rng))
-  expect Set.of(starts.map(start => start.dog)).size == 60
-  expect starts[0].scene != starts[1].scene
-  for start in starts[..5] {
-    expect start.confirm()?.round.route == [Placing { child: start.spot, dog: start.dog }]
-    expect start.confirm()?.round.known.latest().yard == start.scene
-  }
-}
-
-test "the prompt says truly what would show, and whether one move could find the child" {
-  // One move can shift one towel, but not two.
-  scene = sketched(["SSS.tt.SSS", "SSS.tt.SSS"], at(4, 0), at(0, 0))
-  (spot, warning) = each(
-    (at(5, 1), "Your feet will show, and one move could find you!"),
-    (at(5, 2), "Your feet will show, but no one move can find you."),
-    (at(0, 1), "You're out of sight, but one move could find you!"),
-    (at(0, 5), "You're out of sight, and no one move can find you."),
-  )
-
-  expect Choosing { ..choosing(spot), scene }.prompt() == "Hide here? {warning}"
-}
-
 test "a hider who takes every tip on Easy is never refused, and avoids ! whenever they can" {
   set_time_limit(120s)
   var steps = 0, escapes = 0, cornered = 0
   for seed in 0..30 {
     // Some face Hard with Easy's tips, since Easy seldom corners anyone.
     var rng = random.new(seed)
-    var start = Choosing {
-      ..Choosing.new(:easy, edit rng),
-      level: if seed % 3 == 0 { :hard } else { :easy },
-    }
-
+    var start = with_unlimited_tips(if seed % 3 == 0 { :hard } else { :easy }, edit rng)
     start.ask_for_tip()
-    expect not start.picture().risky.has(start.spot)
     var game = start.confirm() else panic("the tip is in plain sight")
+    expect not start.picture().risky.has(game.round.placing().child)
     loop {
       game.play_computer(edit rng)
       if game.round.is_over() { break }
@@ -154,7 +113,7 @@ test "a hider who takes every tip on Easy is never refused, and avoids ! wheneve
 test "a hider's tip replaces any aim, whether it's to step or to keep still" {
   var tipped = Set<Direction?>()
   for spot in grid.squares()
-      .filter(square => square.row > 0 and choosing(square).confirm() is not none) {
+      .filter(square => square.row > 0 and standing_on(square).confirm() is not none) {
     var unaimed = due_to_step(spot)
     unaimed.ask_for_tip()
     tipped.add(unaimed.aim)

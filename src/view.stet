@@ -4,8 +4,9 @@ import extra/term_ui as ui
 import extra/tui { Key, Run, Style }
 import ./app { App, Side }
 import ./board { Picture }
+import ./choosing { Choosing }
 import ./grid { Direction }
-import ./hiding { Choosing, Hiding }
+import ./hiding { Hiding }
 import ./level { Level }
 import ./palette { Palette }
 import ./replay { Replay }
