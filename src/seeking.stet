@@ -15,26 +15,38 @@ import ./yard { Blocked, Move, Mover }
 
 part proofs/seeking
 
+// How far the player has got with their next move. A move is held if it was confirmed, but the
+// child's step then changed what's seen, so that it has to be confirmed again.
+pub type Plan = picked(Mover) | aimed(Move) | held(Move)
+
+pub fn Plan.mover(self) -> Mover {
+  match self {
+    :picked(mover) => mover
+    :aimed(move) | :held(move) => move.mover
+  }
+}
+
+pub fn Plan.move(self) -> Move? {
+  match self {
+    :picked(_) => none
+    :aimed(move) | :held(move) => move
+  }
+}
+
 pub type Seeking {
   pub readonly round: Round,
   level: Level,
   pub readonly tips: Tips,
-  pub readonly selected: Mover = :searcher(:mum),
-  pub readonly aim: Direction? = none,
-
-  // The aimed move was confirmed, but the child's step changed what's seen, so it's still waiting.
-  pub readonly is_held: Bool = false,
+  pub readonly plan: Plan = :picked(:searcher(:mum)),
 
   // What came of the latest try at whistling, since the last move.
   pub readonly whistled: Whistle? = none,
 }
-  claim if @is_held { @aim is not none and @round.phase() is :seeker_to_move }
+  claim if @plan is :held(_) { @round.phase() is :seeker_to_move }
 
   // Only confirming puts a move on hold, and no other move can take its place there.
   claim every method except [confirm] {
-    if @is_held {
-      old @is_held and @selected == old @selected and @aim == old @aim
-    }
+    if @plan is :held(_) { @plan == old @plan }
   }
 
 pub fn Seeking.new(level: Level, edit rng: Rng) -> Seeking {
@@ -51,27 +63,24 @@ pub fn Seeking.of(started: Round, level: Level) -> Seeking {
 pub fn Seeking.movers(self) -> List<Mover> { @round.known.latest().yard.movers() }
 
 pub fn Seeking.select(edit self, mover: Mover) {
-  (@selected, @aim, @is_held) = (mover, none, false)
+  @plan = :picked(mover)
   @tips.dismiss()
 }
 
 pub fn Seeking.select_next(edit self, offset: Int) {
   movers = @movers()
-  at = movers.find(@selected) else panic("what's selected is in the yard")
+  at = movers.find(@plan.mover()) else panic("what's selected is in the yard")
   @select(movers[(at + offset).floor_mod(movers.size)])
 }
 
 // Aiming back the other way takes the preview back.
 pub fn Seeking.aim_at(edit self, direction: Direction) {
-  @aim = if @aim == direction.opposite() { none } else { direction }
-  @is_held = false
+  if @plan.move()?.direction == direction.opposite() { return @cancel() }
+  @plan = :aimed(Move { mover: @plan.mover(), direction })
   @tips.dismiss()
 }
 
-pub fn Seeking.cancel(edit self) {
-  (@aim, @is_held) = (none, false)
-  @tips.dismiss()
-}
+pub fn Seeking.cancel(edit self) { @select(@plan.mover()) }
 
 // If the child is about to step, the answer waits until it has.
 pub fn Seeking.ask_for_tip(edit self) {
@@ -79,7 +88,7 @@ pub fn Seeking.ask_for_tip(edit self) {
   claim if @round.phase() is :seeker_to_move and (old @tips.left != 0 or old @tips.is_paid_for) {
     has_given_tip(old self, self)
   } else {
-    @selected == old @selected and @aim == old @aim and @tips.left == old @tips.left
+    @plan == old @plan and @tips.left == old @tips.left
   }
 
   @tips.ask()
@@ -88,8 +97,7 @@ pub fn Seeking.ask_for_tip(edit self) {
 
 fn Seeking.give_tip_if_due(edit self) {
   if @round.phase() is :seeker_to_move and @tips.grant() {
-    move = tips.move_for(@round.known)
-    (@selected, @aim, @is_held) = (move.mover, move.direction, false)
+    @plan = :aimed(tips.move_for(@round.known))
   }
 }
 
@@ -97,20 +105,20 @@ fn Seeking.give_tip_if_due(edit self) {
 // if that changes what's seen, the move stays aimed until they've looked and confirmed it again.
 pub fn Seeking.confirm(edit self, edit rng: Rng) {
   spec was = old @round
-  claim if old @aim is some(direction)
-      and yard.is_legal(was.known.latest().yard, Move { mover: old @selected, direction })
+  claim if (old @plan).move() is some(move)
+      and yard.is_legal(was.known.latest().yard, move)
       and not was.is_over()
       and not step_brought_news(was, @round) {
     @round.moves_made() == was.moves_made() + 1
-      and @round.known.latest().event == :seeker_moved(Move { mover: old @selected, direction })
+      and @round.known.latest().event == :seeker_moved(move)
   } else {
-    @round.moves_made() == was.moves_made() and @aim == old @aim
+    @round.moves_made() == was.moves_made() and @plan.move() == (old @plan).move()
   }
 
   // Only what's seen puts a move on hold, and it stays there until it's made.
-  claim @is_held
+  claim (@plan is :held(_))
     == (@round.moves_made() == was.moves_made()
-      and (old @is_held or (old @aim is not none and step_brought_news(was, @round))))
+      and (old @plan is :held(_) or (old @plan is :aimed(_) and step_brought_news(was, @round))))
 
   // The player misses nothing. Only the latest look is drawn, so any that's passed over has to be
   // just like the one that was on the screen.
@@ -120,22 +128,22 @@ pub fn Seeking.confirm(edit self, edit rng: Rng) {
   }
 
   // Only the child's step spends any luck.
-  claim if was.phase() is not :hider_to_step or old @aim is none { identical(rng, old rng) }
+  claim if was.phase() is not :hider_to_step or old @plan is :picked(_) { identical(rng, old rng) }
 
-  direction = @aim else return
+  move = @plan.move() else return
 
   // This comes before the child's step, or a tip could replace the move that's being confirmed.
   @tips.dismiss()
   shown = @round.known.latest().seen
   @play_computer(edit rng)
   if @round.known.latest().seen != shown {
-    @is_held = true
+    @plan = :held(move)
     return
   }
 
   // After a refusal the aim stays, so the prompt goes on saying what's in the way.
-  @round.seek(Move { mover: @selected, direction }) catch _ { return }
-  (@aim, @is_held, @whistled) = (none, false, none)
+  @round.seek(move) catch _ { return }
+  (@plan, @whistled) = (:picked(move.mover), none)
   @tips.end_turn()
 }
 
@@ -160,7 +168,7 @@ pub fn Seeking.play_computer(edit self, edit rng: Rng) {
   claim if was.phase() is :hider_to_step and old @tips.request == :waiting {
     has_given_tip(old self, self)
   } else {
-    @selected == old @selected and @aim == old @aim and @tips == old @tips
+    @plan == old @plan and @tips == old @tips
   }
 
   if @round.phase() is not :hider_to_step { return }
@@ -199,7 +207,7 @@ pub fn Seeking.whistle(edit self, edit rng: Rng) {
       and old @tips.request == :waiting {
     has_given_tip(old self, self)
   } else {
-    @selected == old @selected and @aim == old @aim and @tips == old @tips
+    @plan == old @plan and @tips == old @tips
   }
 
   is_step_taken = @round.phase() is :hider_to_step and not @round.has_whistled()
@@ -228,51 +236,49 @@ pub fn Seeking.picture(self) -> Picture {
   claim result.bark == if @round.known.latest().bark is none { none } else { real.dog }
 
   // The yard is the real one, unless a legal move is being previewed.
-  claim if @aim is some(direction) and yard.is_legal(scene, Move { mover: @selected, direction }) {
-    yard.is_moved(scene, Move { mover: @selected, direction }, result.yard)
+  claim if @plan.move() is some(move) and yard.is_legal(scene, move) {
+    yard.is_moved(scene, move, result.yard)
   } else {
     result.yard == scene
   }
 
-  seekers_picture(@round.known, @selected, @aim)
+  seekers_picture(@round.known, @plan)
 }
 
 // This isn't given the Round, so it can't show what the searchers haven't seen. A preview moves the
 // sightlines, but shows nobody new in them.
-fn seekers_picture(known: Knowledge, selected: Mover, aim: Direction?) -> Picture {
-  var picture = Picture { ..Picture.of(known.latest()), shaded: known.shading(), selected }
-  if aim is some(direction) {
-    picture.yard = picture.yard.after(Move { mover: selected, direction }) catch _ {
-      return picture
-    }
+fn seekers_picture(known: Knowledge, plan: Plan) -> Picture {
+  picture = Picture {
+    ..Picture.of(known.latest()),
+    shaded: known.shading(),
+    selected: plan.mover(),
   }
 
-  picture
+  move = plan.move() else return picture
+  previewed = picture.yard.after(move) catch _ { return picture }
+  Picture { ..picture, yard: previewed }
 }
 
 // Says what the player can do next.
 pub fn Seeking.prompt(self) -> Text {
   claim result.starts_with("Wait")
-    == (@is_held
-      and @aim is some(direction)
-      and yard.is_legal(@round.known.latest().yard, Move { mover: @selected, direction }))
+    == (@plan is :held(move) and yard.is_legal(@round.known.latest().yard, move))
 
   scene = @round.known.latest().yard
-  name = board.name(scene, @selected)
-  direction = @aim else return match @selected {
+  name = board.name(scene, @plan.mover())
+  move = @plan.move() else return match @plan.mover() {
     :searcher(_) => "{name} is picked. Aim with the arrows, or pick washing by its letter."
     :piece(_) => "{name} is picked. Aim with ← or →, or pick a searcher with 1 or 2."
   }
 
-  _ = scene.after(Move { mover: @selected, direction }) catch blocked {
-    return "{name} can't go {direction.name}: {reason(blocked)}."
+  way = move.direction.name
+  _ = scene.after(move) catch blocked { return "{name} can't go {way}: {reason(blocked)}." }
+
+  if @plan is :held(_) {
+    return "Wait, something moved! {name} hasn't gone {way} yet. Enter makes the move."
   }
 
-  if @is_held {
-    return "Wait, something moved! {name} hasn't gone {direction.name} yet. Enter makes the move."
-  }
-
-  "{name} would go {direction.name}, and light the yard like this. Enter makes the move."
+  "{name} would go {way}, and light the yard like this. Enter makes the move."
 }
 
 table reason(blocked: Blocked) -> Str {
@@ -288,11 +294,9 @@ table reason(blocked: Blocked) -> Str {
 spec fn has_given_tip(before: Seeking, after: Seeking) -> Bool {
   tips.is_charged_once(before.tips, after.tips)
     and after.tips.request == :given
-    and after.aim is some(direction)
-    and yard.is_legal(after.round.known.latest().yard, Move { mover: after.selected, direction })
-    and if after.round.moves_made() == 19 {
-      seeker.uncovers_the_most(after.round.known, Move { mover: after.selected, direction })
-    }
+    and after.plan is :aimed(move)
+    and yard.is_legal(after.round.known.latest().yard, move)
+    and if after.round.moves_made() == 19 { seeker.uncovers_the_most(after.round.known, move) }
 }
 
 // Says that a step was due, and that it changed what the searchers see.

@@ -67,9 +67,9 @@ test "a hurried move stays aimed if the step changes what's seen, until it's con
 test "the selection goes round in both directions" {
   var game = seeking_for(at(9, 4))
   game.select_next(-1)
-  expect game.selected == :piece(2)
+  expect game.plan == :picked(:piece(2))
   game.select_next(1)
-  expect game.selected == :searcher(:mum)
+  expect game.plan == :picked(:searcher(:mum))
 }
 
 test "the child backs out of danger and the dog wanders, whether or not the player waits" {

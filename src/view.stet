@@ -211,8 +211,8 @@ pub fn seeking_page(game: Seeking) -> Page {
 // The seeker's page depends only on what's been seen, on what the player has picked and aimed, on
 // whether that move is held, and on what they've been told of their tips and their whistle.
 pub proof fn the_seekers_page_gives_nothing_away(a: Seeking, b: Seeking) {
-  require identical(a.round.known, b.round.known), a.selected == b.selected, a.aim == b.aim
-  require a.is_held == b.is_held, a.tips == b.tips, a.whistled == b.whistled
+  require identical(a.round.known, b.round.known), a.plan == b.plan
+  require a.tips == b.tips, a.whistled == b.whistled
 
   claim if seeking_page(a) returns one and seeking_page(b) returns other { identical(one, other) }
 }

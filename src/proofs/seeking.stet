@@ -20,7 +20,7 @@ pub fn a_tip_does_not_peek(
     if identical(a.round.known, b.round.known)
         and a.tips.request == :given
         and b.tips.request == :given {
-      a.selected == b.selected and a.aim == b.aim
+      a.plan == b.plan
     }
   )
 }
@@ -32,8 +32,7 @@ pub fn a_waiting_tip_goes_by_the_bark(take game: Seeking, edit luck: Rng) -> Pro
   claim result
 
   game.whistle(edit luck)
-  move = tips.move_for(game.round.known)
-  proof_only(game.selected == move.mover and game.aim == move.direction)
+  proof_only(game.plan == :aimed(tips.move_for(game.round.known)))
 }
 
 // Whatever tips have been taken or asked for, the child's step, or else confirming the same move,
@@ -45,7 +44,7 @@ pub fn tips_change_no_luck(
   is_confirmed: Bool,
 ) -> ProofOnly<Bool> {
   proved require identical(a.round, b.round), a.level == b.level
-  proved require if is_confirmed { a.selected == b.selected and a.aim == b.aim }
+  proved require if is_confirmed { a.plan.move() == b.plan.move() }
   claim result
 
   var luck_a = luck, luck_b = luck
@@ -94,7 +93,7 @@ pub fn a_bark_changes_no_step(take a: Seeking, take b: Seeking, luck: Rng) -> Pr
 
 pub fn a_bark_changes_no_move(take a: Seeking, take b: Seeking, luck: Rng) -> ProofOnly<Bool> {
   proved require round.is_same_course(a.round, b.round), a.level == b.level
-  proved require a.selected == b.selected, a.aim == b.aim
+  proved require a.plan.move() == b.plan.move()
   claim result
 
   var luck_a = luck, luck_b = luck
