@@ -39,8 +39,8 @@ pub type Seeking {
   pub readonly tips: Tips,
   pub readonly plan: Plan = :picked(:searcher(:mum)),
 
-  // What came of the latest try at whistling, since the last move.
-  pub readonly whistled: Whistle? = none,
+  // What the player is told of their latest try at whistling, until their next move.
+  pub readonly whistle_news: Whistle? = none,
 }
   claim if @plan is :held(_) { @round.phase() is :seeker_to_move }
 
@@ -143,7 +143,7 @@ pub fn Seeking.confirm(edit self, edit rng: Rng) {
 
   // After a refusal the aim stays, so the prompt goes on saying what's in the way.
   @round.seek(move) catch _ { return }
-  (@plan, @whistled) = (:picked(move.mover), none)
+  (@plan, @whistle_news) = (:picked(move.mover), none)
   @tips.end_turn()
 }
 
@@ -190,15 +190,15 @@ pub fn Seeking.whistle(edit self, edit rng: Rng) {
   spec was = old @round
   claim @round.moves_made() == was.moves_made() and @level == old @level
   claim if was.has_whistled() {
-    identical(self, Seeking { ..old self, whistled: :used_up }) and identical(rng, old rng)
+    identical(self, Seeking { ..old self, whistle_news: :used_up }) and identical(rng, old rng)
   }
 
   claim if not was.has_whistled() and not was.is_over() {
     @round.phase() is :seeker_to_move
       and if visibility(@round.known.latest().yard, @round.placing().dog) is :plain {
-        @whistled == :not_needed and not @round.has_whistled()
+        @whistle_news == :not_needed and not @round.has_whistled()
       } else {
-        @whistled == :answered and @round.known.latest().bark == @round.placing().dog
+        @whistle_news == :answered and @round.known.latest().bark == @round.placing().dog
       }
   }
 
@@ -212,7 +212,7 @@ pub fn Seeking.whistle(edit self, edit rng: Rng) {
 
   is_step_taken = @round.phase() is :hider_to_step and not @round.has_whistled()
   if is_step_taken { @step_child(edit rng) }
-  @whistled = @round.whistle() catch _ { return }
+  @whistle_news = @round.whistle() catch _ { return }
   if is_step_taken { @give_tip_if_due() }
 }
 

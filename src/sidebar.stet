@@ -17,14 +17,14 @@ pub fn key_style(palette: Palette) -> Style { Style { color: palette.key, bold: 
 pub fn show(
   palette: Palette,
   heading: Str,
-  has_whistled: Bool?,
+  is_whistle_used_up: Bool?,
   tips: Tips?,
   moves_made: Int,
   picture: Picture,
 ) {
   ui.column(width: :fixed(width), () => {
     ui.label(" {heading}", style: Style { bold: true })
-    if has_whistled is some(is_used_up) { show_whistle(palette, is_used_up) }
+    if is_whistle_used_up is some(is_used_up) { show_whistle(palette, is_used_up) }
     if tips is some(supply) { show_tips(supply) } else { ui.label("") }
     ui.label(" {(round.turns - moves_made).with_noun("move", "moves")} until supper")
     ui.styled_text([

@@ -30,12 +30,12 @@ const min_rows = 24
 // What's on the screen during a round.
 data Page {
   heading: Text,
-  has_whistled: Bool? = none,
+  is_whistle_used_up: Bool? = none,
   tips: Tips? = none,
   picture: Picture,
   moves_made: Int,
   news: List<Text>,
-  whistled: Whistle? = none,
+  whistle_news: Whistle? = none,
   prompt: Text,
   keys: List<(Text, Text)>,
 }
@@ -159,21 +159,23 @@ fn show_page(take page: Page, level: Level, shows_shading: Bool, palette: Palett
       board.draw(edit frame, palette, page.picture)
     })
 
-    sidebar.show(palette, page.heading, page.has_whistled, page.tips, page.moves_made, page.picture)
+    sidebar.show(
+      palette, page.heading, page.is_whistle_used_up, page.tips, page.moves_made, page.picture,
+    )
   })
 
-  show_news(page.news, page.whistled)
+  show_news(page.news, page.whistle_news)
   ui.label(" {page.prompt}", style: Style { bold: true })
   show_keys(palette, page.keys + [("s", "shading"), ("?", "rules"), ("q", "quit")])
 }
 
 // A turn's news can take both rows, so the whistle goes beside the first, which is the shorter.
-fn show_news(news: [Text], whistled: Whistle?) {
+fn show_news(news: [Text], whistle_news: Whistle?) {
   ui.column(height: :fixed(2), () => {
     for index, line in news {
       ui.row(() => {
         ui.label(" {line}")
-        if index == 0 and whistled is some(whistle) {
+        if index == 0 and whistle_news is some(whistle) {
           ui.spacer()
           ui.label(" {story.tell_whistle(whistle)} ", style: sidebar.notice_style)
         }
@@ -197,12 +199,12 @@ pub fn seeking_page(game: Seeking) -> Page {
 
   Page {
     heading: "You're seeking",
-    has_whistled: game.round.has_whistled(),
+    is_whistle_used_up: game.round.has_whistled(),
     tips: game.tips,
     picture: game.picture(),
     moves_made: game.round.moves_made(),
     news: story.tell_turn(game.round.known.looks),
-    whistled: game.whistled,
+    whistle_news: game.whistle_news,
     prompt: game.prompt(),
     keys: [("1 2 a-o Tab", "pick"), ("arrows", "aim"), ("Enter", "move"), ("t", "tip")],
   }
@@ -212,7 +214,7 @@ pub fn seeking_page(game: Seeking) -> Page {
 // whether that move is held, and on what they've been told of their tips and their whistle.
 pub proof fn the_seekers_page_gives_nothing_away(a: Seeking, b: Seeking) {
   require identical(a.round.known, b.round.known), a.plan == b.plan
-  require a.tips == b.tips, a.whistled == b.whistled
+  require a.tips == b.tips, a.whistle_news == b.whistle_news
 
   claim if seeking_page(a) returns one and seeking_page(b) returns other { identical(one, other) }
 }
@@ -286,7 +288,7 @@ fn replay_page(ended: Replay, side: Side) -> Page {
     picture: Picture { ..ended.picture(), is_players_child: side is :hider },
     moves_made: ended.moves_made(),
     news: story.tell_turn(ended.looks_so_far()),
-    whistled: if ended.has_bark() { :answered } else { none },
+    whistle_news: if ended.has_bark() { :answered } else { none },
     prompt: match (side, is_found) {
       (:seeker, true) => "You win! You found the kid in {moves}."
       (:seeker, false) => "Supper time, and the kid is still hidden. You lose."
