@@ -61,25 +61,7 @@ pub fn ground_style(palette: Palette, visibility: Visibility) -> Style {
   Style { color: ground.mark, background: ground.color }
 }
 
-// The yard's colors are chosen for dark ground, and the terminal's own background may be white. So
-// whatever uses them outside the fence is drawn on this.
-pub const backdrop = Style { color: :numbered(231), background: :numbered(16) }
-
-pub const selected_color: Color = :numbered(226)
-pub const sheet_color: Color = :numbered(255)
-pub const towel_color: Color = :numbered(210)
-pub const wood = Style { color: :numbered(137) }
-
 pub const feet_glyph = "┘ └"
-pub const feet_color: Color = :numbered(223)
-const child_color: Color = :numbered(208)
-pub const trail_style = Style { color: :numbered(214), background: :numbered(52), bold: true }
-
-pub fn feet_style(palette: Palette) -> Style {
-  Style { ..palette.dark_ink, background: feet_color }
-}
-
-pub fn risk_style(palette: Palette) -> Style { Style { color: palette.risk, bold: true } }
 
 // Returns the key that picks a searcher or a piece, as it's printed on the board.
 pub fn label(mover: Mover) -> Char {
@@ -104,7 +86,7 @@ pub fn middle(square: Square) -> (Int, Int) {
 
 pub fn draw(edit frame: Frame, palette: Palette, picture: Picture) {
   view = sight.sight_in(picture.yard)
-  draw_fence(edit frame)
+  draw_fence(edit frame, palette)
   for square in grid.squares() {
     draw_ground(edit frame, palette, view, square, picture.shaded.has(square))
   }
@@ -115,20 +97,19 @@ pub fn draw(edit frame: Frame, palette: Palette, picture: Picture) {
 
   draw_marks(edit frame, palette, view, picture)
   for searcher in Searcher.all { draw_searcher(edit frame, palette, picture, searcher) }
-  for square in picture.feet {
-    draw_figure(edit frame, square, feet_glyph, feet_style(palette))
-  }
+  for square in picture.feet { draw_figure(edit frame, square, feet_glyph, palette.feet) }
 
   if picture.child is some(child) {
     figure = if picture.is_players_child { "You" } else { "Kid" }
-    draw_figure(edit frame, child, figure, Style { ..palette.dark_ink, background: child_color })
+    draw_figure(edit frame, child, figure, palette.child)
   }
 
   if picture.dog is some(dog) { draw_dog(edit frame, palette, picture, dog) }
   if picture.bark is some(bark) { draw_bark(edit frame, palette, picture.yard, bark) }
 }
 
-fn draw_fence(edit frame: Frame) {
+fn draw_fence(edit frame: Frame, palette: Palette) {
+  wood = Style { color: palette.wood }
   rail = "─".repeat(width - 2)
   frame.put(0, 0, "╭{rail}╮", wood)
   frame.put(0, height - 1, "╰{rail}╯", wood)
@@ -151,7 +132,7 @@ fn draw_ground(edit frame: Frame, palette: Palette, view: Sight, square: Square,
   frame.put(x, y, ground_mark(view.at(square)), style)
   if square.toward(:down) is not none {
     frame.put(x - 2, y + 1, "─────", Style {
-      ..wood,
+      color: palette.wood,
       background: under_line(palette, view, square),
     })
   }
@@ -173,11 +154,11 @@ fn draw_piece(
   is_selected: Bool,
 ) {
   (color, top, hem) = match piece.cloth {
-    :sheet => (sheet_color, ["▐████", "█████", "████▌"][..], ["▐████", "█████", "████▌"][..])
-    :towel => (towel_color, ["▐▚▚▚▚", "▚▚▚▚▌"][..], [" ╵╵╵╵", "╵╵╵╵ "][..])
+    :sheet => (palette.sheet, ["▐████", "█████", "████▌"][..], ["▐████", "█████", "████▌"][..])
+    :towel => (palette.towel, ["▐▚▚▚▚", "▚▚▚▚▌"][..], [" ╵╵╵╵", "╵╵╵╵ "][..])
   }
 
-  cloth = Style { color: if is_selected { selected_color } else { color } }
+  cloth = Style { color: if is_selected { palette.picked_washing } else { color } }
   for peg in 0..piece.cloth.pegs {
     above = Square { column: piece.start + peg, row: piece.line }
     below = Square { ..above, row: piece.line + 1 }
@@ -193,14 +174,14 @@ fn draw_piece(
 
   (x, y) = middle(Square { column: piece.start, row: piece.line })
   name = if is_selected { "‹{label(mover)}›" } else { " {label(mover)} " }
-  tag = Style { ..palette.dark_ink, background: cloth.color }
+  tag = Style { ..palette.washing_letter, background: cloth.color }
   frame.put(x - 3 + piece.cloth.pegs * square_width / 2, y + 1, name, tag)
 }
 
 fn draw_marks(edit frame: Frame, palette: Palette, view: Sight, picture: Picture) {
   for square in picture.risky {
     (x, y) = middle(square)
-    style = Style { ..risk_style(palette), background: palette.ground(view.at(square)).color }
+    style = Style { ..palette.risk, background: palette.ground(view.at(square)).color }
     if picture.has_figure(square) or picture.trail.has(square) {
       frame.put(x - 2, y - 1, "!", style)
     } else {
@@ -211,9 +192,9 @@ fn draw_marks(edit frame: Frame, palette: Palette, view: Sight, picture: Picture
   for square, direction in picture.trail {
     (x, y) = middle(square)
     if picture.has_figure(square) {
-      frame.put(x + 2, y - 1, arrow(direction), trail_style)
+      frame.put(x + 2, y - 1, arrow(direction), palette.trail)
     } else {
-      draw_figure(edit frame, square, " {arrow(direction)} ", trail_style)
+      draw_figure(edit frame, square, " {arrow(direction)} ", palette.trail)
     }
   }
 }
@@ -221,7 +202,7 @@ fn draw_marks(edit frame: Frame, palette: Palette, view: Sight, picture: Picture
 fn draw_searcher(edit frame: Frame, palette: Palette, picture: Picture, searcher: Searcher) {
   square = picture.yard.square_of(searcher)
   style = if picture.selected == :searcher(searcher) {
-    Style { color: selected_color, background: :numbered(16), bold: true, reverse: true }
+    palette.picked_searcher
   } else {
     palette.searcher
   }

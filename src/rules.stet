@@ -1,7 +1,7 @@
 // The title screen, which also says how to play.
 import extra/term_ui as ui
-import extra/tui { Color, Frame, Style }
-import ./board
+import extra/tui { Frame, Style }
+import ./palette { Palette }
 import ./round
 import ./sight
 
@@ -16,8 +16,8 @@ const levels_and_tips = "The level sets how well the computer plays, and how man
 const whistle = "Once a round, a seeker can press w to whistle, at no cost. The dog barks, and \"woof\" marks its square until the seeker's next move."
 
 // `gap` is the number of blank rows between paragraphs.
-pub fn show(gap: Size) {
-  ui.canvas(height: :fixed(8), (edit frame) => draw_banner(edit frame))
+pub fn show(palette: Palette, gap: Size) {
+  ui.canvas(height: :fixed(8), (edit frame) => draw_banner(edit frame, palette))
   ui.column(gap: gap, padding: (4, 0), () => {
     for paragraph in paragraphs { ui.text(paragraph) }
   })
@@ -32,30 +32,28 @@ pub fn explain_help() {
 }
 
 // The title hangs on a sheet, between two towels with feet beneath them.
-fn draw_banner(edit frame: Frame) {
-  for row in 0..7 { frame.put(1, row, " ".repeat(78), board.backdrop) }
+fn draw_banner(edit frame: Frame, palette: Palette) {
+  for row in 0..7 { frame.put(1, row, " ".repeat(78), palette.backdrop) }
 
-  wood = on_backdrop(board.wood.color)
+  wood = Style { ..palette.backdrop, color: palette.wood }
   frame.put(4, 1, "┏{"─".repeat(70)}┓", wood)
   for row in 2..7 {
     frame.put(4, row, "┃", wood)
     frame.put(75, row, "┃", wood)
   }
 
-  frame.put(2, 6, "ʷ".repeat(76), on_backdrop(:numbered(107)))
+  frame.put(2, 6, "ʷ".repeat(76), Style { ..palette.backdrop, color: palette.banner_grass })
 
-  sheet = on_backdrop(board.sheet_color)
+  sheet = Style { ..palette.backdrop, color: palette.sheet }
   for row in 1..6 { frame.put(23, row, "█".repeat(34), sheet) }
   frame.put(28, 3, "Feet Beneath the Sheets", Style { ..sheet, bold: true, reverse: true })
 
   for column in [9, 61] {
     for row in 1..4 {
-      frame.put(column, row, "▚".repeat(10), on_backdrop(board.towel_color))
+      frame.put(column, row, "▚".repeat(10), Style { ..palette.backdrop, color: palette.towel })
     }
 
-    frame.put(column + 3, 4, "│ │", on_backdrop(board.feet_color))
-    frame.put(column + 2, 5, "─┘ └─", on_backdrop(board.feet_color))
+    frame.put(column + 3, 4, "│ │", Style { ..palette.backdrop, color: palette.banner_feet })
+    frame.put(column + 2, 5, "─┘ └─", Style { ..palette.backdrop, color: palette.banner_feet })
   }
 }
-
-fn on_backdrop(color: Color) -> Style { Style { ..board.backdrop, color } }

@@ -10,10 +10,6 @@ import ./tips { Request, Tips }
 
 pub const width = 27
 
-pub const notice_style = Style { bold: true, reverse: true }
-
-pub fn key_style(palette: Palette) -> Style { Style { color: palette.key, bold: true } }
-
 pub fn show(
   palette: Palette,
   heading: Str,
@@ -25,10 +21,10 @@ pub fn show(
   ui.column(width: :fixed(width), () => {
     ui.label(" {heading}", style: Style { bold: true })
     if is_whistle_used_up is some(is_used_up) { show_whistle(palette, is_used_up) }
-    if tips is some(supply) { show_tips(supply) } else { ui.label("") }
+    if tips is some(supply) { show_tips(palette, supply) } else { ui.label("") }
     ui.label(" {(round.turns - moves_made).with_noun("move", "moves")} until supper")
     ui.styled_text([
-      Run { text: " {"■".repeat(round.turns - moves_made)}", style: Style { color: palette.bar } },
+      Run { text: " {"■".repeat(round.turns - moves_made)}", style: palette.moves_left },
       Run { text: "·".repeat(moves_made), style: Style { dim: true } },
     ])
 
@@ -39,14 +35,14 @@ pub fn show(
 // The key is here because the seeker's row of keys is full.
 fn show_whistle(palette: Palette, is_used_up: Bool) {
   ui.styled_text([
-    Run { text: " w", style: key_style(palette) },
+    Run { text: " w", style: palette.key },
     Run { text: if is_used_up { " whistle: used up" } else { " whistle: ready" } },
   ])
 }
 
-fn show_tips(supply: Tips) {
+fn show_tips(palette: Palette, supply: Tips) {
   ui.label(if supply.left is some(count) { " Tips left: {count}" } else { " Tips left: unlimited" })
-  ui.styled_text([Run { text: " " }, Run { text: notice(supply.request), style: notice_style }])
+  ui.styled_text([Run { text: " " }, Run { text: notice(supply.request), style: palette.notice }])
 }
 
 table notice(request: Request?) -> Str {
@@ -57,22 +53,20 @@ table notice(request: Request?) -> Str {
 }
 
 fn show_legend(palette: Palette, picture: Picture) {
-  ui.column(padding: (0, 1), style: board.backdrop, () => {
+  ui.column(padding: (0, 1), style: palette.backdrop, () => {
     ground_entry(palette, :plain, "in plain sight")
     ground_entry(palette, :feet, "only feet show")
     ground_entry(palette, :hidden, "out of sight")
     ui.label("")
-    entry("███", Style { color: board.sheet_color }, "sheet: hides all")
-    entry("▚▚▚", Style { color: board.towel_color }, "towel: shows feet")
-    entry(board.feet_glyph, board.feet_style(palette), "the kid's or the dog's")
+    entry("███", Style { color: palette.sheet }, "sheet: hides all")
+    entry("▚▚▚", Style { color: palette.towel }, "towel: shows feet")
+    entry(board.feet_glyph, palette.feet, "the kid's or the dog's")
     ui.label("")
-    if not picture.trail.is_empty() { entry(" → ", board.trail_style, "the kid's route") }
-    if not picture.risky.is_empty() {
-      entry(" ! ", board.risk_style(palette), "one move from sight")
-    }
+    if not picture.trail.is_empty() { entry(" → ", palette.trail, "the kid's route") }
+    if not picture.risky.is_empty() { entry(" ! ", palette.risk, "one move from sight") }
 
     if not picture.shaded.is_empty() {
-      entry("░░░", Style { color: palette.hidden.shading }, "the kid could be here")
+      entry("░░░", Style { color: palette.hidden_ground.shading }, "the kid could be here")
       ui.label("     ({picture.shaded.size.with_noun("square", "squares")})", style: Style {
         dim: true,
       })

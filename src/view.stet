@@ -91,7 +91,7 @@ fn show_stage(edit state: App, palette: Palette) {
 }
 
 fn show_menu(edit state: App, palette: Palette) {
-  rules.show(gap: 1)
+  rules.show(palette, gap: 1)
   ui.column(padding: (4, 1), () => {
     show_levels(state.level)
     show_tally(state)
@@ -137,7 +137,7 @@ fn show_tally(state: App) {
 
 // The round waits while these are shown, since its timers aren't drawn.
 fn show_rules(edit state: App, palette: Palette) {
-  rules.show(gap: 0)  // There's no room for gaps on this page.
+  rules.show(palette, gap: 0)  // There's no room for gaps on this page.
   rules.explain_help()
   ui.row(padding: (3, 0), () => show_keys(palette, [("Enter", "back to the yard"), ("q", "quit")]))
   if is_confirm_pressed() or ui.is_pressed(:escape) or ui.is_pressed(:char('?')) {
@@ -164,20 +164,20 @@ fn show_page(take page: Page, level: Level, shows_shading: Bool, palette: Palett
     )
   })
 
-  show_news(page.news, page.whistle_news)
+  show_news(palette, page.news, page.whistle_news)
   ui.label(" {page.prompt}", style: Style { bold: true })
   show_keys(palette, page.keys + [("s", "shading"), ("?", "rules"), ("q", "quit")])
 }
 
 // A turn's news can take both rows, so the whistle goes beside the first, which is the shorter.
-fn show_news(news: [Text], whistle_news: Whistle?) {
+fn show_news(palette: Palette, news: [Text], whistle_news: Whistle?) {
   ui.column(height: :fixed(2), () => {
     for index, line in news {
       ui.row(() => {
         ui.label(" {line}")
         if index == 0 and whistle_news is some(whistle) {
           ui.spacer()
-          ui.label(" {story.tell_whistle(whistle)} ", style: sidebar.notice_style)
+          ui.label(" {story.tell_whistle(whistle)} ", style: palette.notice)
         }
       })
     }
@@ -187,7 +187,7 @@ fn show_news(news: [Text], whistle_news: Whistle?) {
 fn show_keys(palette: Palette, keys: [(Text, Text)]) {
   var runs = List<Run>()
   for (key, action) in keys {
-    runs.push(Run { text: " {key}", style: sidebar.key_style(palette) })
+    runs.push(Run { text: " {key}", style: palette.key })
     runs.push(Run { text: " {action} ", style: Style { dim: true } })
   }
 
