@@ -17,14 +17,14 @@ pub fn Side.other(self) -> Side {
 pub data Score { won: Int = 0, played: Int = 0 }
 
 pub type Stage =
-  | menu
+  | title
   | seeking(Seeking)
   | choosing(Choosing)
   | hiding(Hiding)
   | replay(Replay, Side)
 
 pub type App {
-  pub stage: Stage = :menu,
+  pub stage: Stage = :title,
 
   // This is changed only on the title screen, so it's also the level of the round or the replay.
   pub level: Level = :medium,

@@ -141,7 +141,7 @@ pub fn Player.seekers_game(self) -> Seeking {
 // Counts the looks in the round that's being played or replayed.
 pub fn Player.looks(self) -> Int {
   match @state.stage {
-    :menu | :choosing(_) => 0
+    :title | :choosing(_) => 0
     :seeking(game) => game.round.known.looks.size
     :hiding(game) => game.round.known.looks.size
     :replay(ended, _) => ended.round.known.looks.size

@@ -1,11 +1,13 @@
-// The title screen, which also says how to play.
+// The page of rules, which `?` opens during a round.
 import extra/term_ui as ui
-import extra/tui { Frame, Style }
+import ./app { App }
+import ./banner
+import ./keyboard { is_confirm_pressed, show_keys }
 import ./palette { Palette }
 import ./round
 import ./sight
 
-const paragraphs: List<Text> = [
+const basics: List<Text> = [
   "A kid is hiding among the washing. Each turn the seeker moves Mum or Dad one square, or slides one piece of washing one peg. Then the kid takes a secret step, or keeps still. The dog wanders too.",
   "Mum and Dad see {sight.range} squares in every direction. Long sheets hide everything. Short towels show feet, but not whose. The kid and the dog can duck under washing, but Mum and Dad need a gap.",
   "The seeker wins by getting the kid in plain sight. The kid wins by staying hidden for {round.turns} moves, until supper.",
@@ -15,45 +17,24 @@ const levels_and_tips = "The level sets how well the computer plays, and how man
 
 const whistle = "Once a round, a seeker can press w to whistle, at no cost. The dog barks, and \"woof\" marks its square until the seeker's next move."
 
-// `gap` is the number of blank rows between paragraphs.
-pub fn show(palette: Palette, gap: Size) {
-  ui.canvas(height: :fixed(8), (edit frame) => draw_banner(edit frame, palette))
-  ui.column(gap: gap, padding: (4, 0), () => {
-    for paragraph in paragraphs { ui.text(paragraph) }
-  })
-}
-
-// The title screen has the levels themselves in this place.
-pub fn explain_help() {
+// The round waits while this is shown, since its timers aren't drawn.
+pub fn show(edit state: App, palette: Palette) {
+  banner.show(palette)
+  show_basics(gap: 0)  // There's no room for gaps on this page.
   ui.column(padding: (4, 1), () => {
     ui.text(levels_and_tips)
     ui.text(whistle)
   })
+
+  ui.row(padding: (3, 0), () => show_keys(palette, [("Enter", "back to the yard"), ("q", "quit")]))
+  if is_confirm_pressed() or ui.is_pressed(:escape) or ui.is_pressed(:char('?')) {
+    state.shows_rules = false
+  }
 }
 
-// The title hangs on a sheet, between two towels with feet beneath them.
-fn draw_banner(edit frame: Frame, palette: Palette) {
-  for row in 0..7 { frame.put(1, row, " ".repeat(78), palette.backdrop) }
-
-  wood = Style { ..palette.backdrop, color: palette.wood }
-  frame.put(4, 1, "┏{"─".repeat(70)}┓", wood)
-  for row in 2..7 {
-    frame.put(4, row, "┃", wood)
-    frame.put(75, row, "┃", wood)
-  }
-
-  frame.put(2, 6, "ʷ".repeat(76), Style { ..palette.backdrop, color: palette.banner_grass })
-
-  sheet = Style { ..palette.backdrop, color: palette.sheet }
-  for row in 1..6 { frame.put(23, row, "█".repeat(34), sheet) }
-  frame.put(28, 3, "Feet Beneath the Sheets", Style { ..sheet, bold: true, reverse: true })
-
-  for column in [9, 61] {
-    for row in 1..4 {
-      frame.put(column, row, "▚".repeat(10), Style { ..palette.backdrop, color: palette.towel })
-    }
-
-    frame.put(column + 3, 4, "│ │", Style { ..palette.backdrop, color: palette.banner_feet })
-    frame.put(column + 2, 5, "─┘ └─", Style { ..palette.backdrop, color: palette.banner_feet })
-  }
+// The title screen has these too. `gap` is the number of blank rows between paragraphs.
+pub fn show_basics(gap: Size) {
+  ui.column(gap: gap, padding: (4, 0), () => {
+    for paragraph in basics { ui.text(paragraph) }
+  })
 }

@@ -1,7 +1,5 @@
 // The title screen, with the level that's chosen there and its tally.
-import ./app { Side }
 import ./keystrokes { left, right }
-import ./level { Level }
 import ./player { Player, replay_pace }
 import ./screens { Screen }
 import ./sketches { at }

@@ -1,12 +1,12 @@
 // What the screen shows, and what each key does.
 import random { Rng }
 import extra/term_ui as ui
-import extra/tui { Key, Run, Style }
+import extra/tui { Style }
 import ./app { App, Side }
 import ./board { Picture }
 import ./choosing { Choosing }
-import ./grid { Direction }
 import ./hiding { Hiding }
+import ./keyboard { is_confirm_pressed, is_letter_pressed, pressed_arrow, show_keys }
 import ./level { Level }
 import ./palette { Palette }
 import ./replay { Replay }
@@ -16,6 +16,7 @@ import ./seeking { Seeking }
 import ./sidebar
 import ./story
 import ./tips { Tips }
+import ./title
 
 // The computer waits this long, so that the player sees each half of a turn.
 const computer_pause = 700ms
@@ -60,9 +61,9 @@ pub fn show(edit state: App, palette: Palette) {
 }
 
 fn show_stage(edit state: App, palette: Palette) {
-  if state.shows_rules { return show_rules(edit state, palette) }
+  if state.shows_rules { return rules.show(edit state, palette) }
   match edit state.stage {
-    :menu => return show_menu(edit state, palette)
+    :title => return title.show(edit state, palette)
     :seeking(game) => {
       show_page(seeking_page(game), state.level, state.shows_shading, palette)
       handle_seeking(edit game, edit state.rng)
@@ -81,68 +82,13 @@ fn show_stage(edit state: App, palette: Palette) {
       show_page(replay_page(ended, side), state.level, state.shows_shading, palette)
       handle_replay(edit ended)
       if pressed_rematch(side) is some(next_side) { state.start(next_side) }
-      if ui.is_pressed(:char('0')) { state.stage = :menu }
+      if ui.is_pressed(:char('0')) { state.stage = :title }
     }
   }
 
   state.replay_if_over()
   if is_letter_pressed('s') { state.shows_shading = not state.shows_shading }
   if ui.is_pressed(:char('?')) { state.shows_rules = true }
-}
-
-fn show_menu(edit state: App, palette: Palette) {
-  rules.show(palette, gap: 1)
-  ui.column(padding: (4, 1), () => {
-    show_levels(state.level)
-    show_tally(state)
-  })
-
-  ui.row(padding: (3, 0), () => show_keys(palette, [
-    ("← →", "level"),
-    ("1", "play the seeker"),
-    ("2", "play the hider"),
-    ("q", "quit"),
-  ]))
-  if ui.is_pressed(:left) { state.level = state.level.easier() }
-  if ui.is_pressed(:right) { state.level = state.level.harder() }
-  if ui.is_pressed(:char('1')) { state.start(:seeker) }
-  if ui.is_pressed(:char('2')) { state.start(:hider) }
-}
-
-// The chosen level has the same marks as picked washing, so it shows without color too.
-fn show_levels(chosen: Level) {
-  var runs: List<Run> = [Run { text: "Level:" }]
-  for level in Level.all {
-    runs.push(Run { text: " " })
-    runs.push(
-      if level == chosen {
-        Run { text: "‹{level.title}›", style: Style { bold: true, reverse: true } }
-      } else {
-        Run { text: " {level.title} " }
-      }
-    )
-  }
-
-  ui.styled_text(runs, wraps: false)
-}
-
-fn show_tally(state: App) {
-  ui.row(gap: 4, () => {
-    for (title, side) in [("Seeking", Side.seeker), ("Hiding", Side.hider)] {
-      score = state.score(state.level, side)
-      ui.label("{title}: won {score.won} of {score.played}")
-    }
-  })
-}
-
-// The round waits while these are shown, since its timers aren't drawn.
-fn show_rules(edit state: App, palette: Palette) {
-  rules.show(palette, gap: 0)  // There's no room for gaps on this page.
-  rules.explain_help()
-  ui.row(padding: (3, 0), () => show_keys(palette, [("Enter", "back to the yard"), ("q", "quit")]))
-  if is_confirm_pressed() or ui.is_pressed(:escape) or ui.is_pressed(:char('?')) {
-    state.shows_rules = false
-  }
 }
 
 fn show_page(take page: Page, level: Level, shows_shading: Bool, palette: Palette) {
@@ -182,16 +128,6 @@ fn show_news(palette: Palette, news: [Text], whistle_news: Whistle?) {
       })
     }
   })
-}
-
-fn show_keys(palette: Palette, keys: [(Text, Text)]) {
-  var runs = List<Run>()
-  for (key, action) in keys {
-    runs.push(Run { text: " {key}", style: palette.key })
-    runs.push(Run { text: " {action} ", style: Style { dim: true } })
-  }
-
-  ui.styled_text(runs, wraps: false)
 }
 
 pub fn seeking_page(game: Seeking) -> Page {
@@ -319,25 +255,3 @@ fn pressed_rematch(side: Side) -> Side? {
 }
 
 fn has_paused(moves_made: Int) -> Bool { ui.after("pause {moves_made}", computer_pause) }
-
-// The board's labels are capitals, so a letter counts in either case.
-fn is_letter_pressed(letter: Char) -> Bool {
-  ui.is_pressed(:char(letter)) or ui.is_pressed(:char(letter.upper_ascii()))
-}
-
-fn is_confirm_pressed() -> Bool { ui.is_pressed(:enter) or ui.is_pressed(:char(' ')) }
-
-table arrow_key(direction: Direction) -> Key {
-  :up    => :up
-  :down  => :down
-  :left  => :left
-  :right => :right
-}
-
-fn pressed_arrow() -> Direction? {
-  for direction in Direction.all {
-    if ui.is_pressed(arrow_key(direction)) { return direction }
-  }
-
-  none
-}
