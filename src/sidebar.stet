@@ -3,6 +3,7 @@
 import extra/term_ui as ui
 import extra/tui { Run, Style }
 import ./board { Picture }
+import ./pages { Page }
 import ./palette { Palette }
 import ./round
 import ./sight { Visibility }
@@ -10,25 +11,19 @@ import ./tips { Request, Tips }
 
 pub const width = 27
 
-pub fn show(
-  palette: Palette,
-  heading: Str,
-  is_whistle_used_up: Bool?,
-  tips: Tips?,
-  moves_made: Int,
-  picture: Picture,
-) {
+pub fn show(palette: Palette, page: Page) {
+  moves_left = round.turns - page.moves_made
   ui.column(width: :fixed(width), () => {
-    ui.label(" {heading}", style: Style { bold: true })
-    if is_whistle_used_up is some(is_used_up) { show_whistle(palette, is_used_up) }
-    if tips is some(supply) { show_tips(palette, supply) } else { ui.label("") }
-    ui.label(" {(round.turns - moves_made).with_noun("move", "moves")} until supper")
+    ui.label(" {page.heading}", style: Style { bold: true })
+    if page.is_whistle_used_up is some(is_used_up) { show_whistle(palette, is_used_up) }
+    if page.tips is some(supply) { show_tips(palette, supply) } else { ui.label("") }
+    ui.label(" {moves_left.with_noun("move", "moves")} until supper")
     ui.styled_text([
-      Run { text: " {"■".repeat(round.turns - moves_made)}", style: palette.moves_left },
-      Run { text: "·".repeat(moves_made), style: Style { dim: true } },
+      Run { text: " {"■".repeat(moves_left)}", style: palette.moves_left },
+      Run { text: "·".repeat(page.moves_made), style: Style { dim: true } },
     ])
 
-    show_legend(palette, picture)
+    show_legend(palette, page.picture)
   })
 }
 

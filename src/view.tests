@@ -1,6 +1,8 @@
 // The ordinary keys of a round, and what holds whatever is pressed.
+import random
 import ./keystrokes { any_input, escape, left, right, shift_tab, up }
-import ./player { Player }
+import ./level { Level }
+import ./player { Player, computer_pause }
 import ./screens { prompt_on }
 
 test "the hider picks a spot, and steps after the computer has moved" {

@@ -4,11 +4,11 @@ import ./board
 import ./grid { Square }
 import ./keystrokes { down, escape, keys_to_make, left, right }
 import ./level { Level }
+import ./pages { seeking_page }
 import ./player { Player, computer_pause }
 import ./screens { Reasoner, Screen, is_a_tip, woofs_on }
 import ./sketches { at, looks_along }
 import ./themes { Theme }
-import ./view
 
 const barks = "You whistle, and the dog barks."
 const right_there = "The dog is right there."
@@ -181,7 +181,7 @@ test "a tip that's waiting for the step is given after the bark, just as if it w
       early.whistle(edit early_luck)
       late.whistle(edit late_luck)
       late.ask_for_tip()
-      expect view.seeking_page(early) == view.seeking_page(late) and early.tips.request == :given
+      expect seeking_page(early) == seeking_page(late) and early.tips.request == :given
 
       _ = (player.wait(computer_pause), player.press("t"))
       if player.seekers_game().picture().yard != early.picture().yard { changed_tips += 1 }
