@@ -12,6 +12,10 @@ pub type Event = start | seeker_moved(Move) | hider_stepped
 // from. A whistle isn't an event, since nobody moves.
 pub data Look { event: Event, yard: Yard, sight: Sight, seen: Sighting, bark: Square? = none }
 
+// Counts the seeker's moves in a round's looks so far. The first look is the start, and then moves
+// and steps take turns. Round.moves_made proves that this is the true count.
+pub fn moves_in(looks: [Look]) -> Int { looks.size / 2 }
+
 // Says that this placing would have looked and sounded just so.
 spec fn agrees(placing: Placing, look: Look) -> Bool {
   sighting(look.sight, placing) == look.seen and (look.bark is none or look.bark == placing.dog)

@@ -1,7 +1,7 @@
 // The end of a round: how it turned out, and then the hidden route, one look at a time.
 import ./board { Picture }
 import ./grid { Direction, Square }
-import ./knowledge { Knowledge, Look, is_possible }
+import ./knowledge { Knowledge, Look, is_possible, moves_in }
 import ./round { Round }
 import ./sight { Placing }
 
@@ -84,7 +84,7 @@ pub fn Replay.looks_so_far(self) -> [Look] { @round.known.looks[..@at + 1] }
 // Says whether the dog barked at the moment that's shown.
 pub fn Replay.has_bark(self) -> Bool { @round.known.looks[@at].bark is not none }
 
-pub fn Replay.moves_made(self) -> Int { (@at + 1) / 2 }
+pub fn Replay.moves_made(self) -> Int { moves_in(@looks_so_far()) }
 
 pub fn Replay.picture(self) -> Picture {
   claim result.child == @round.route[@at].child and result.dog == @round.route[@at].dog

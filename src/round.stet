@@ -1,6 +1,6 @@
 // The referee of one round. Only this knows where the child and the dog really are.
 import ./grid { Square, is_step }
-import ./knowledge { Event, Knowledge, Look, explains }
+import ./knowledge { Event, Knowledge, Look, explains, moves_in }
 import ./sight { Placing }
 import ./yard { Move, Yard }
 
@@ -99,7 +99,7 @@ pub fn Round.moves_made(self) -> Int {
   claim result == @known.looks.count(each => each.event is :seeker_moved(_))
 
   proof every_other_look_is_a_move(@known.looks)
-  @route.size / 2
+  moves_in(@known.looks)
 }
 
 // Makes the seeker's move.

@@ -7,7 +7,7 @@
 import random { Rng }
 import ./geometry
 import ./grid { Grid, Square }
-import ./knowledge { Knowledge }
+import ./knowledge { Knowledge, moves_in }
 import ./level { Level, lapses }
 import ./round
 import ./sight { Placing, Sight }
@@ -75,12 +75,12 @@ pub spec fn has_sure_find(known: Knowledge) -> Bool {
 
 pub fn choose_move(known: Knowledge, level: Level, edit rng: Rng) -> Move {
   claim yard.is_legal(known.latest().yard, result)
-  claim if known.looks.size / 2 == 19 { uncovers_the_most(known, result) }
+  claim if moves_in(known.looks) == 19 { uncovers_the_most(known, result) }
   claim if level is not :hard and has_sure_find(known) { is_sure_find(known, result) }
 
   // This spends no luck. Hard goes by its hunches alone, so that its rounds stay as they were.
   if level is not :hard and sure_find(known) is some(move) { return move }
-  if known.looks.size / 2 == round.turns - 1 { return last_move(known) }
+  if moves_in(known.looks) == round.turns - 1 { return last_move(known) }
   options = known.latest().yard.options()
   if lapses(level.aimless, edit rng) { return options[rng.below(options.size)].0 }
 

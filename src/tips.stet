@@ -3,7 +3,7 @@ import random { Rng }
 import ./geometry
 import ./grid { Square }
 import ./hider
-import ./knowledge { Knowledge }
+import ./knowledge { Knowledge, moves_in }
 import ./level { Level }
 import ./seeker
 import ./yard { Move, Yard }
@@ -58,7 +58,7 @@ pub fn Tips.end_turn(edit self) { (@request, @is_paid_for) = (none, false) }
 // This isn't given the Round, so it can't peek.
 pub fn move_for(known: Knowledge) -> Move {
   claim yard.is_legal(known.latest().yard, result)
-  claim if known.looks.size / 2 == 19 { seeker.uncovers_the_most(known, result) }
+  claim if moves_in(known.looks) == 19 { seeker.uncovers_the_most(known, result) }
 
   var dice = dice_for(known.latest().yard, known.looks.size)
   seeker.choose_move(known, :hard, edit dice)
