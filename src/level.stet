@@ -20,8 +20,8 @@ pub fn Level.harder(self) -> Level {
   if self is :easy { :medium } else { :hard }
 }
 
-// Says whether a lapse happens this turn. One that never does spends no luck, so that Hard's rounds
-// stay as they were before there were levels.
+// Says whether a lapse happens this turn. One that never does draws no number. Drawing one anyway
+// would shift the rest of a seed's luck, and so change its rounds.
 pub fn lapses(percentage: Int, edit rng: Rng) -> Bool {
   percentage > 0 and rng.below(100) < percentage
 }

@@ -26,6 +26,11 @@ const risk_appeal = 0.2
 // How much of its suspicion goes to a child who has never moved, for as long as there could be one.
 const stillness = 0.75
 
+// The weight of a square that has only just been seen, for a child who moves. Each look that it
+// goes unseen adds 1. So searched ground still counts, and twice as much after two turns out of
+// sight.
+const just_seen_weight = 4
+
 // The chance that the child is on each square.
 type Hunches = Grid<F64>
 
@@ -78,25 +83,46 @@ pub fn choose_move(known: Knowledge, level: Level, edit rng: Rng) -> Move {
   claim if moves_in(known.looks) == 19 { uncovers_the_most(known, result) }
   claim if level is not :hard and has_sure_find(known) { is_sure_find(known, result) }
 
-  // This spends no luck. Hard goes by its hunches alone, so that its rounds stay as they were.
-  if level is not :hard and sure_find(known) is some(move) { return move }
-  if moves_in(known.looks) == round.turns - 1 { return last_move(known) }
-  options = known.latest().yard.options()
-  if lapses(level.aimless, edit rng) { return options[rng.below(options.size)].0 }
+  if forced_move(known, level) is some(move) { return move }
+  match draw_mood(level, edit rng) {
+    :aimless => any_move(known.latest().yard, edit rng)
+    :shortsighted => best_move(known, shortsighted_worth, edit rng)
+    :thorough => best_move(known, thorough_worth, edit rng)
+  }
+}
 
-  is_shortsighted = lapses(level.shortsighted, edit rng)
+// Returns the move that has to be made, if this turn leaves nothing to luck. Looking for a sure
+// find keeps a lapse from throwing one away, so Hard, which has no lapses, doesn't look.
+fn forced_move(known: Knowledge, level: Level) -> Move? {
+  if level is not :hard and sure_find(known) is some(move) { return move }
+  if moves_in(known.looks) == round.turns - 1 { last_move(known) } else { none }
+}
+
+// How it plays on one turn. level.stet describes the two lapses.
+type Mood = aimless | shortsighted | thorough
+
+// Every draw shifts the rest of a seed's luck, so these keep their order, and an aimless turn
+// doesn't make the second.
+fn draw_mood(level: Level, edit rng: Rng) -> Mood {
+  if lapses(level.aimless, edit rng) { return :aimless }
+  if lapses(level.shortsighted, edit rng) { :shortsighted } else { :thorough }
+}
+
+fn any_move(scene: Yard, edit rng: Rng) -> Move {
+  options = scene.options()
+  options[rng.below(options.size)].0
+}
+
+// Rates each legal move by the worth of the yard that it leads to, plus a whim to break ties.
+fn best_move(known: Knowledge, worth: fn(Yard, Suspicion) -> F64, edit rng: Rng) -> Move {
+  claim yard.is_legal(known.latest().yard, result)
+
   suspicion = suspicion_from(known)
   var rated = List<(Move, F64)>()
-  for (move, after) in options {
+  for (move, after) in known.latest().yard.options() {
     invariant every option in rated { yard.is_legal(known.latest().yard, option.0) }
 
-    worth = if is_shortsighted {
-      worth_now(after, suspicion.still)
-    } else {
-      worth_of(after, suspicion)
-    }
-
-    rated.push((move, worth + max_whim * rng.float()))
+    rated.push((move, worth(after, suspicion) + max_whim * rng.float()))
   }
 
   best = rated.max_by(option => option.1) else panic("some washing can always slide")
@@ -160,7 +186,7 @@ fn suspicion_from(known: Knowledge) -> Suspicion {
   risky = sight.at_risk(known.latest().yard)
   var moving = Grid.filled(0.0), still = Grid.filled(0.0)
   for Placing { child, .. } in known.placings {
-    moving.at(child) += appeal(risky, child) * F64(4 + looks_unseen.at(child))
+    moving.at(child) += appeal(risky, child) * F64(just_seen_weight + looks_unseen.at(child))
     if not was_empty.at(child) { still.at(child) += 1.0 }
   }
 
@@ -185,7 +211,8 @@ fn appeal(risky: Grid<Bool>, square: Square) -> F64 {
   if risky.at(square) { risk_appeal } else { 1.0 }
 }
 
-fn worth_of(scene: Yard, suspicion: Suspicion) -> F64 {
+// Counts what's uncovered now, and what the best move after the child's step would uncover.
+fn thorough_worth(scene: Yard, suspicion: Suspicion) -> F64 {
   view = sight.sight_in(scene)
   var hunches = suspicion.moving
   var later = after_a_step(suspicion.moving, view, sight.at_risk(scene))
@@ -202,8 +229,9 @@ fn worth_of(scene: Yard, suspicion: Suspicion) -> F64 {
   uncovered(view, hunches) + next_turn_worth * best_next - cost_of_distance(scene, hunches)
 }
 
-fn worth_now(scene: Yard, hunches: Hunches) -> F64 {
-  uncovered(sight.sight_in(scene), hunches) - cost_of_distance(scene, hunches)
+// Counts only what's uncovered now, of a child who keeps still.
+fn shortsighted_worth(scene: Yard, suspicion: Suspicion) -> F64 {
+  uncovered(sight.sight_in(scene), suspicion.still) - cost_of_distance(scene, suspicion.still)
 }
 
 fn cost_of_distance(scene: Yard, hunches: Hunches) -> F64 {
