@@ -32,7 +32,8 @@ pub fn a_waiting_tip_goes_by_the_bark(take game: Seeking, edit luck: Rng) -> Pro
   claim result
 
   game.whistle(edit luck)
-  proof_only(game.plan == :aimed(tips.move_for(game.round.known)))
+  move = tips.move_for(game.round.known)
+  proof_only(game.plan == :aimed(move))
 }
 
 // Whatever tips have been taken or asked for, the child's step, or else confirming the same move,
@@ -80,51 +81,75 @@ pub fn a_bark_changes_no_step(take a: Seeking, take b: Seeking, luck: Rng) -> Pr
   claim result
 
   var luck_a = luck, luck_b = luck
+
+  // The two games agree on all that the next step or move goes by.
   prove a.round.known.latest().yard == b.round.known.latest().yard
   prove a.round.known.latest().seen == b.round.known.latest().seen
   prove a.round.phase() == b.round.phase()
   a.play_computer(edit luck_a)
   b.play_computer(edit luck_b)
+
+  // The step is chosen from the same yard and luck, so it's the same, and so is what it shows.
   prove identical(luck_a, luck_b)
+  prove a.round.placing() == b.round.placing()
   prove a.round.route == b.round.route
   prove a.round.known.latest().seen == b.round.known.latest().seen
   proof_only(round.is_same_course(a.round, b.round) and identical(luck_a, luck_b))
 }
 
+// Confirming takes any step that's due, and then makes the move unless that step brought news. The
+// proof follows both games through those stages.
 pub fn a_bark_changes_no_move(take a: Seeking, take b: Seeking, luck: Rng) -> ProofOnly<Bool> {
   proved require round.is_same_course(a.round, b.round), a.level == b.level
   proved require a.plan.move() == b.plan.move()
   claim result
 
   var luck_a = luck, luck_b = luck
+  spec was_a = a.round
+  spec was_b = b.round
+  spec takes_step = was_a.phase() is :hider_to_step and a.plan.move() is not none
+  spec next = was_a.route.size
+
+  // The two games agree on all that the next step or move goes by.
   prove a.round.known.latest().yard == b.round.known.latest().yard
   prove a.round.known.latest().seen == b.round.known.latest().seen
   prove a.round.phase() == b.round.phase()
-  spec was_a = a.round
-  spec was_b = b.round
   a.confirm(edit luck_a)
   b.confirm(edit luck_b)
+
+  // Only the step spends luck, and it's chosen from the same yard and placing in both.
   prove identical(luck_a, luck_b)
-  spec next = was_a.route.size
-  prove if was_a.phase() is :hider_to_step and next < a.round.route.size {
-    next < b.round.route.size and a.round.route[next] == b.round.route[next]
+
+  // So it ends on the same squares, and that's where the child and the dog still are.
+  prove if takes_step {
+    next < a.round.route.size and a.round.route[next] == a.round.placing()
   }
 
-  prove if was_a.phase() is :hider_to_step and next < a.round.route.size {
-    a.round.known.looks[next].yard == was_a.known.latest().yard
+  prove if takes_step {
+    next < b.round.route.size and b.round.route[next] == b.round.placing()
   }
 
-  prove if was_b.phase() is :hider_to_step and next < b.round.route.size {
-    b.round.known.looks[next].yard == was_b.known.latest().yard
-  }
+  prove a.round.placing() == b.round.placing()
 
+  // A step leaves the yard as it was.
+  prove if takes_step { a.round.known.looks[next].yard == was_a.known.latest().yard }
+  prove if takes_step { b.round.known.looks[next].yard == was_b.known.latest().yard }
+
+  // So the searchers see the same after it, and the move is held in both games or in neither.
   proof round.same_scene_looks_the_same(a.round, b.round, next)
-  proof round.same_scene_looks_the_same(a.round, b.round, next + 1)
+  prove step_brought_news(was_a, a.round) == step_brought_news(was_b, b.round) by {
+    cases takes_step
+  }
 
-  prove step_brought_news(was_a, a.round) == step_brought_news(was_b, b.round)
+  // It's the same move in the same yard, so it's also made in both or in neither.
   prove a.round.moves_made() == b.round.moves_made()
+
+  // A move shifts neither the child nor the dog.
   prove a.round.route == b.round.route
+
+  // It leads to the same yard, where the searchers again see the same.
   prove a.round.known.latest().yard == b.round.known.latest().yard
+  proof round.same_scene_looks_the_same(a.round, b.round, a.round.route.size - 1)
   prove a.round.known.latest().seen == b.round.known.latest().seen
   proof_only(round.is_same_course(a.round, b.round) and identical(luck_a, luck_b))
 }
