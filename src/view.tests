@@ -5,6 +5,14 @@ import ./level { Level }
 import ./player { Player, computer_pause }
 import ./screens { prompt_on }
 
+const readme: [u8] = embed "../README.md"
+
+test "README.md's example runs as shown" {
+  var player = Player.launched(7)
+  expect readme.contains(player.press("1m{left}"))
+  expect player.press("\r").contains("Sheet M slid left. Nobody to be seen.")
+}
+
 test "the hider picks a spot, and steps after the computer has moved" {
   var player = Player.new(1, :hard)
   expect player.press("2{left}").contains("Hide here?")
