@@ -36,7 +36,7 @@
 - On the first rounds of seeds 1 to 200, README.md's plain players each win at least 130 on Easy, where a seeker who follows every tip wins more than the plain seeker. On every level, keeping still in either top corner wins fewer than the plain hider does.
 
 ### Tips and the whistle
-- A tip is paid for when it's given, and with none left, `t` says so at once. The screen calls it a tip until the player picks, aims, moves or takes the aim back. It stays aimed through a whistle, after which asking again may give another move.
+- A tip is paid for when it's given, and with none left, `t` says so at once, even while the computer is about to play. The screen calls it a tip until the player picks, aims, moves or takes the aim back. It stays aimed through a whistle, after which asking again may give another move. A replay doesn't show how many were left.
 - A request that's waiting for the computer to play lapses, at no cost, if the round ends first, or if the player picks, aims, moves or presses Esc. A seeker's Enter on an aimed move counts as moving, even if the move is then held or blocked. An Enter that does nothing leaves the request standing, and so does a whistle. If the whistle brings on the child's step, the tip comes after the dog's answer.
 - A whistle that's used up says so, even if the dog is in plain sight, and doesn't bring on the child's step. Otherwise the dog is "right there" if it's in plain sight by the real sightlines, and not by a preview's. The latest answer to `w` stays on the screen until the player's next move is made.
 - "woof" is in the upper half of its square, in front of the hem of any washing, and some of that hem still shows. The replay tells only of a whistle that the dog barked at. It has the shading from after the bark, and draws the dog itself in place of "woof".
