@@ -27,6 +27,12 @@ pub fn Plan.mover(self) -> Mover {
 }
 
 pub fn Plan.move(self) -> Move? {
+  // The claims below use this as well as the code, so they couldn't notice a slip in it.
+  claim match result {
+    some(move) => self == :aimed(move) or self == :held(move)
+    none => self is :picked(_)
+  }
+
   match self {
     :picked(_) => none
     :aimed(move) | :held(move) => move
